@@ -1,0 +1,156 @@
+// CoAP's messages, and how they're laid out in a datagram (RFC 7252, section 3).
+import cursor
+
+const version = 1
+const max_token_size = 8
+const payload_marker = 0xff
+
+// An option's delta and its size each take half a byte. These two values say that more bytes
+// follow, which hold how far the number is above the base.
+const one_more_byte = 13
+const two_more_bytes = 14
+const one_byte_base = 13
+const two_byte_base = 269
+
+// The order is the protocol's.
+pub type Kind = confirmable | non_confirmable | acknowledgment | reset
+
+// The codes that this server uses. 0x45 is written 2.05: three bits of class, and five of detail.
+pub table Code       | number: u8 {
+  empty              | 0x00
+  get                | 0x01
+  content            | 0x45
+  not_found          | 0x84
+  method_not_allowed | 0x85
+}
+
+// The options that this server knows.
+pub table OptionName | number: u16 {
+  uri_path           | 11
+  content_format     | 12
+}
+
+pub type Token = List<u8> where it.size <= max_token_size
+pub type OptionValue = List<u8> where it.size <= two_byte_base + 0xffff
+pub data Option { number: u16, value: OptionValue }
+
+// The first four bytes, which are enough to reject a message whose other parts can't be read.
+pub data Header { kind: Kind, code: u8, id: u16 }
+
+pub data Message {
+  header: Header,
+  token: Token = [],
+  options: List<Option> = [],
+  payload: List<u8> = [],
+}
+
+pub fn Header.is_request(self) -> Bool {
+  @kind is :confirmable | :non_confirmable and 0x01 <= @code <= 0x1f
+}
+
+// Returns the value of each option that has this name, in order.
+pub fn Message.values(self, name: OptionName) -> List<OptionValue> {
+  @options.filter(option => option.number == name.number).map(option => option.value)
+}
+
+// A number is written in as few bytes as it needs, so 0 takes none.
+pub fn number_option(name: OptionName, number: u32) -> Option {
+  bytes = number.be_bytes()
+  first = bytes.find_where(byte => byte != 0) else bytes.size
+  Option { number: name.number, value: bytes[first..] }
+}
+
+// ## Reading
+
+pub data Malformed {}
+
+// Returns none if the datagram isn't in this version of CoAP at all.
+pub fn read_header(datagram: [u8]) -> Header? {
+  id = try datagram.be16(2)
+  if datagram[0] >> 6 != version { return none }
+  Header { kind: Kind.all[(datagram[0] >> 4) & 3], code: datagram[1], id }
+}
+
+pub fn decode(datagram: [u8]) -> Message fails Malformed {
+  header = read_header(datagram) else fail Malformed {}
+  token_size = Int(datagram[0] & 0xf)
+  if token_size > max_token_size { fail Malformed {} }
+
+  var input = cursor.new(datagram[4..])
+  {
+    token = copy input.bytes(token_size)
+    options = read_options(edit input)
+
+    // A marker has to have a payload after it.
+    if input.remaining() == 1 { fail Malformed {} }
+    Message {
+      header,
+      token,
+      options,
+      payload: if input.is_at_end() { [] } else { input.rest[1..] },
+    }
+  } catch cursor.Error(_) {
+    fail Malformed {}
+  }
+}
+
+// Stops at the payload's marker, or at the end.
+fn read_options(edit input: cursor.Cursor) -> List<Option> {
+  var options = List<Option>(), number = u16(0)
+  while input.rest.first() is some(first) and first != payload_marker {
+    _ = input.u8()
+    delta = read_extended(edit input, first >> 4)
+    size = read_extended(edit input, first & 0xf)
+    number = u16.of(Int(number) + delta) else fail Malformed {}
+    options.push(Option { number, value: input.bytes(size) })
+  }
+
+  options
+}
+
+fn read_extended(edit input: cursor.Cursor, nibble: u8) -> Int {
+  if nibble < one_more_byte { return Int(nibble) }
+  if nibble == one_more_byte { return one_byte_base + Int(input.u8()) }
+  if nibble == two_more_bytes { return two_byte_base + Int(input.be16()) }
+  fail Malformed {}
+}
+
+// ## Writing
+
+// The options may be in any order. Those with the same number keep theirs.
+pub fn encode(message: Message) -> List<u8> {
+  Header { kind, code, id } = message.header
+  var out: List<u8> = [u8((version << 6) + (Int(kind) << 4) + message.token.size), code]
+  out.put_be16(id)
+  out.extend(message.token)
+
+  var previous = 0
+  for option in message.options.sorted_by(option => option.number) {
+    delta = Int(option.number) - previous
+    out.push((nibble_for(delta) << 4) | nibble_for(option.value.size))
+    put_extension(edit out, delta)
+    put_extension(edit out, option.value.size)
+    out.extend(option.value)
+    previous = Int(option.number)
+  }
+
+  if not message.payload.is_empty() {
+    out.push(payload_marker)
+    out.extend(message.payload)
+  }
+
+  out
+}
+
+fn nibble_for(number: Size) -> u8 {
+  if number >= two_byte_base { return two_more_bytes }
+  if number >= one_byte_base { one_more_byte } else { u8(number) }
+}
+
+fn put_extension(edit out: List<u8>, number: Size) {
+  if number >= two_byte_base {
+    out.put_be16(u16(number - two_byte_base))
+  } else if number >= one_byte_base {
+    out.push(u8(number - one_byte_base))
+  }
+}

@@ -1,0 +1,59 @@
+// These tests run the real main on a simulated network and clock.
+import server/scenarios { checkpoint, send_sigterm, udp_connect_to, write_bytes }
+
+with scenarios
+
+fn with_server(scenario: fn()) {
+  scenarios.run(main, settings: ["--listen", "127.0.0.1:8090"], () => {
+    udp_connect_to("phone", scenarios.port)
+    scenario()
+  })
+}
+
+// Returns the reply, which is empty if there was none.
+fn send(client: Str, datagram: [u8]) -> List<u8> { write_bytes(client, datagram, 100ms).bytes() }
+
+const core_path = concat([[0xbb], ".well-known", [0x04], "core"])
+
+test "a request is answered in kind, with its id and its token" {
+  with_server(() => {
+    expect send("phone", concat([[0x41, 0x01, 1, 2, 0xaa], core_path]))
+      == [0x61, 0x45, 1, 2, 0xaa, 0xc1, 40]
+    expect send("phone", concat([[0x50, 0x01, 1, 3], core_path])) == [0x50, 0x45, 1, 3, 0xc1, 40]
+  })
+}
+
+test "another path is 4.04, and another method is 4.05" {
+  with_server(() => {
+    expect send("phone", [0x40, 0x01, 0, 1]) == [0x60, 0x84, 0, 1]
+    expect send("phone", concat([[0x40, 0x01, 0, 2], core_path, [0x00]])) == [0x60, 0x84, 0, 2]
+    expect send("phone", concat([[0x40, 0x02, 0, 3], core_path])) == [0x60, 0x85, 0, 3]
+  })
+}
+
+test "a confirmable message is reset if it's a ping, a response or malformed" {
+  with_server(() => {
+    expect send("phone", [0x40, 0x00, 0, 1]) == [0x70, 0, 0, 1]
+    expect send("phone", [0x40, 0x45, 0, 2]) == [0x70, 0, 0, 2]
+    expect send("phone", [0x40, 0x01, 0, 3, 0xff]) == [0x70, 0, 0, 3]
+  })
+}
+
+test "anything else that isn't a request gets no reply" {
+  with_server(() => {
+    expect send("phone", [0x40]).is_empty()
+    expect send("phone", [0x00, 0x01, 0, 0]).is_empty()
+    expect send("phone", [0x50, 0x45, 0, 1]).is_empty()
+    expect send("phone", [0x50, 0x01, 0, 2, 0xff]).is_empty()
+    expect send("phone", concat([[0x60, 0x01, 0, 3], core_path])).is_empty()
+    expect send("phone", [0x70, 0x00, 0, 4]).is_empty()
+  })
+}
+
+test "the server stops cleanly when it's told to" {
+  with_server(() => {
+    since = checkpoint()
+    send_sigterm()
+    expect since.exit_codes() == [0]
+  })
+}
