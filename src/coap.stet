@@ -16,18 +16,26 @@ const two_byte_base = 269
 pub type Kind = confirmable | non_confirmable | acknowledgment | reset
 
 // The codes that this server uses. 0x45 is written 2.05: three bits of class, and five of detail.
-pub table Code       | number: u8 {
-  empty              | 0x00
-  get                | 0x01
-  content            | 0x45
-  not_found          | 0x84
-  method_not_allowed | 0x85
+pub table Code           | number: u8 {
+  empty                  | 0x00
+  get                    | 0x01
+  content                | 0x45
+  bad_option             | 0x82
+  not_found              | 0x84
+  method_not_allowed     | 0x85
+  not_acceptable         | 0x86
+  proxying_not_supported | 0xa5
 }
 
-// The options that this server knows.
-pub table OptionName | number: u16 {
-  uri_path           | 11
-  content_format     | 12
+// The options that this server knows, and the sizes that their values may have (section 5.10).
+pub table OptionName | number: u16 | min_size: Int | max_size: Int | may_repeat: Bool {
+  uri_host           | 3           | 1             | 255           | false
+  uri_port           | 7           | 0             | 2             | false
+  uri_path           | 11          | 0             | 255           | true
+  content_format     | 12          | 0             | 2             | false
+  accept             | 17          | 0             | 2             | false
+  proxy_uri          | 35          | 1             | 1034          | false
+  proxy_scheme       | 39          | 1             | 255           | false
 }
 
 pub type Token = List<u8> where it.size <= max_token_size
@@ -51,6 +59,31 @@ pub fn Header.is_request(self) -> Bool {
 // Returns the value of each option that has this name, in order.
 pub fn Message.values(self, name: OptionName) -> List<OptionValue> {
   @options.filter(option => option.number == name.number).map(option => option.value)
+}
+
+pub fn Message.has(self, name: OptionName) -> Bool {
+  @options.any(option => option.number == name.number)
+}
+
+// Returns none if the option is missing, or is too long to be a number.
+pub fn Message.number(self, name: OptionName) -> u32? {
+  option = try @options.first_where(option => option.number == name.number)
+  if option.value.size > 4 { return none }
+  var number = u32(0)
+  for byte in option.value { number = (number <<% 8) | u32(byte) }
+  number
+}
+
+// An option with an odd number is critical, and a message can't be acted on without understanding
+// it. One that has the wrong size, or repeats when it mustn't, isn't understood (section 5.4).
+pub fn Message.has_bad_option(self) -> Bool {
+  @options.any(option => option.number % 2 == 1 and not @understands(option))
+}
+
+fn Message.understands(self, option: Option) -> Bool {
+  name = OptionName.all.first_where(name => name.number == option.number) else return false
+  name.min_size <= option.value.size <= name.max_size
+    and (name.may_repeat or @options.count(other => other.number == option.number) == 1)
 }
 
 // A number is written in as few bytes as it needs, so 0 takes none.

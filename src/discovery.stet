@@ -3,6 +3,15 @@ import ./coap { Code, Header, Message, Option }
 
 const link_format = 40  // the number of application/link-format
 
+// The reasons are short, since they're sent to small devices.
+table Refusal   | code: Code              | reason: Str {
+  bad_option    | :bad_option             | "unsupported option"
+  proxy_request | :proxying_not_supported | "not a proxy"
+  wrong_path    | :not_found              | "try /.well-known/core"
+  wrong_method  | :method_not_allowed     | "only GET"
+  wrong_format  | :not_acceptable         | "only link-format"
+}
+
 // The parts of a reply that don't depend on how the request was sent.
 data Response { code: Code, options: List<Option> = [], payload: List<u8> = [] }
 
@@ -11,7 +20,12 @@ pub fn reply_to(datagram: [u8]) -> Message? {
   header = try coap.read_header(datagram)
   if not header.is_request() { return reject(header) }
   request = coap.decode(datagram) catch _ { return reject(header) }
-  Response { code, options, payload } = respond(request)
+
+  // A non-confirmable request with a bad option is rejected, and not answered with 4.02.
+  if header.kind is :non_confirmable and request.has_bad_option() { return reject(header) }
+  Response { code, options, payload } = respond(request) catch refusal {
+    Response { code: refusal.code, payload: refusal.reason.bytes }
+  }
 
   // A non-confirmable reply needs an id that this caller hasn't had from us lately. The request's
   // own is one, and takes no memory to choose.
@@ -31,8 +45,17 @@ fn reject(header: Header) -> Message? {
   Message { header: Header { kind: :reset, code: Code.empty.number, id: header.id } }
 }
 
-fn respond(request: Message) -> Response {
-  if request.values(:uri_path) != [".well-known", "core"] { return Response { code: :not_found } }
-  if request.header.code != Code.get.number { return Response { code: :method_not_allowed } }
+fn respond(request: Message) -> Response fails Refusal {
+  if refusal_of(request) is some(refusal) { fail refusal }
   Response { code: :content, options: [coap.number_option(:content_format, link_format)] }
+}
+
+// Returns none if the request is a GET of the links, in a form that this server can answer.
+fn refusal_of(request: Message) -> Refusal? {
+  if request.has_bad_option() { return :bad_option }
+  if request.has(:proxy_uri) or request.has(:proxy_scheme) { return :proxy_request }
+  if request.values(:uri_path) != [".well-known", "core"] { return :wrong_path }
+  if request.header.code != Code.get.number { return :wrong_method }
+  if request.number(:accept) is some(format) and format != link_format { return :wrong_format }
+  none
 }

@@ -25,9 +25,11 @@ test "a request is answered in kind, with its id and its token" {
 
 test "another path is 4.04, and another method is 4.05" {
   with_server(() => {
-    expect send("phone", [0x40, 0x01, 0, 1]) == [0x60, 0x84, 0, 1]
-    expect send("phone", concat([[0x40, 0x01, 0, 2], core_path, [0x00]])) == [0x60, 0x84, 0, 2]
-    expect send("phone", concat([[0x40, 0x02, 0, 3], core_path])) == [0x60, 0x85, 0, 3]
+    not_found = concat([[0x60, 0x84, 0, 1, 0xff], "try /.well-known/core"])
+    expect send("phone", [0x40, 0x01, 0, 1]) == not_found
+    expect send("phone", concat([[0x40, 0x01, 0, 1], core_path, [0x00]])) == not_found
+    expect send("phone", concat([[0x40, 0x02, 0, 2], core_path]))
+      == concat([[0x60, 0x85, 0, 2, 0xff], "only GET"])
   })
 }
 
