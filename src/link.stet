@@ -1,0 +1,32 @@
+// A link, and how it's written in an answer (RFC 6690, section 2).
+import ./quoting
+
+// A value keeps the form that it was given in, since small parsers may expect `ct=0` and
+// `title="x"`. A `flag` has no value, as in `;obs`.
+pub type Value = flag | bare(List<u8>) | quoted(List<u8>)
+
+// The name is in lower case.
+pub data Attribute { name: Text, value: Value }
+
+pub data Link { address: Text, attributes: List<Attribute> = [] }
+
+pub fn Value.bytes(self) -> [u8] {
+  match self {
+    :flag => []
+    :bare(bytes) | :quoted(bytes) => bytes
+  }
+}
+
+pub fn Link.written(self) -> List<u8> {
+  var out = concat(["<", @address, ">"])
+  for attribute in @attributes {
+    out.extend(";{attribute.name}")
+    match attribute.value {
+      :flag => {}
+      :bare(bytes) => out.extend(concat(["=", bytes]))
+      :quoted(bytes) => out.extend(concat(["=", quoting.quote(bytes)]))
+    }
+  }
+
+  out
+}

@@ -1,0 +1,71 @@
+// Each link of a file, as it would be sent.
+fn links_in(text: Str) -> List<Text> { parse(text).map(link => link.written().utf8_lossy()) }
+
+fn error_in(text: Str) -> Text {
+  _ = parse(text) catch e { return "{e.line}:{e.column} {e.message}" }
+  "no error"
+}
+
+test "a link has an address, and attributes of three forms" {
+  expect parse(`<coap://a/t>;RT="Temp";ct=0;obs`) == [
+    Link {
+      address: "coap://a/t",
+      attributes: [
+        Attribute { name: "rt", value: :quoted("Temp") },
+        Attribute { name: "ct", value: :bare("0") },
+        Attribute { name: "obs", value: :flag },
+      ],
+    },
+  ]
+}
+
+test "commas and semicolons in a quoted value or an address don't split a link" {
+  link = each(
+    `<coap://a/1>;title="Hall, north; upstairs"`,
+    `<coap://a/1>;title="\",<coap://a/fake>;rt=\"light"`,
+    `<coap://a/1>;title="ends in \\";rt="a;b"`,
+    `<coap://a/1>;title="# Küche, 20 °C"`,
+    `<coap://a/1,2;3>;title*=UTF-8'de'K%c3%bcche`,
+  )
+  expect links_in("{link},<coap://a/2>") == [link, "<coap://a/2>"]
+}
+
+test "comments, whitespace and a byte-order mark are left out" {
+  text = "\u{feff}# lamps\r\n<coap://a/1> # one\r\n  ; obs\r\n  ;ct=0\r\n<coap://a/2>,\r\n"
+  expect links_in(text) == ["<coap://a/1>;obs;ct=0", "<coap://a/2>"]
+  expect links_in("").is_empty()
+}
+
+test error_in {
+  "<coap://a/1>\nlamp"                       => "2:1 expected `<`"
+  "<coap://a/1"                              => "1:2 expected a valid address, and then >"
+  "<coap://a/1;obs,<coap://a/2>"             => "1:2 expected a valid address, and then >"
+  "<coap://a/1>;"                            => "1:14 expected the name of an attribute"
+  "<coap://a/1>;rt="                         => "1:17 expected a value"
+  "<coap://a/1>;Href=x"                      => "1:14 an attribute can't be named href"
+  `<coap://a/1>;rt="x\"`                     => "1:17 this quote is never closed"
+  "<coap://a/1>;rt=\"x\n<coap://a/2>;rt=y\"" => "1:17 a quoted value can't hold a line break or a control character"
+}
+
+// Titles are made of the pieces that could confuse a parser.
+table Piece | text: Str {
+  comma     | ","
+  semicolon | ";"
+  quote     | `"`
+  backslash | `\`
+  hash      | " #"
+  address   | "<coap://a/fake>"
+  attribute | "rt=é"
+}
+
+test "links with any titles read back as they were written" (titles: List<List<Piece>>) {
+  links = titles.map(pieces => Link {
+    address: "coap://a/1",
+    attributes: [
+      Attribute { name: "title", value: :quoted(concat(pieces.map(piece => piece.text.bytes))) },
+      Attribute { name: "obs", value: :flag },
+    ],
+  })
+
+  expect parse(links.map(link => link.written().utf8_lossy()).join(",")) == links
+}
