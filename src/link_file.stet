@@ -1,5 +1,6 @@
 // Reads the file of links. It's in link-format (RFC 6690), but may also have comments and
-// whitespace between the parts of a link, and needn't have commas between links.
+// whitespace between the parts of a link, and needn't have commas between links. A line
+// such as `@base <coap://lamp.local>` says what the addresses after it are relative to.
 import scan { ParseError, Scanner }
 import url
 import ./link { Attribute, Link, Value }
@@ -7,36 +8,74 @@ import ./quoting
 
 const name_bytes = ascii_set_where(c => c.is_letter() or c.is_digit() or "!#$&+-.^_`|~*".has(c))
 const bare_value_bytes = ascii_set_where(c => c is '!'..='~' and c is not '"' | ',' | ';' | '\\')
+const address_ends = ascii_set("><\r\n")
 
 pub fn parse(text: Str) -> List<Link> fails ParseError {
   var input = scan.new(text.trim_prefix("\u{feff}"), scan.Comments { line: "#" })
-  var links = List<Link>()
+  var links = List<Link>(), base: Text? = none
   while input.skip_to_token() is not none {
-    links.push(read_link(edit input))
-    _ = input.eat_token(",")
+    if input.eat("@base") {
+      base = read_base(edit input)
+    } else {
+      links.push(read_link(edit input, base))
+      _ = input.eat_token(",")
+    }
   }
 
   links
 }
 
-fn read_link(edit input: Scanner) -> Link {
-  var link = Link { address: read_address(edit input) }
-  while input.eat_token(";") { link.attributes.push(read_attribute(edit input)) }
+type AddressError = invalid | no_base
+
+// Returns the absolute address that `reference` stands for (RFC 3986, section 5.2).
+fn resolve(base: Text?, reference: [u8]) -> Text fails AddressError {
+  text = reference.utf8() else fail :invalid
+
+  // This comes first because url.resolve would guess what an invalid address was meant to be.
+  parts = url.parse(text) else fail :invalid
+  if parts.raw_scheme is not none { return url.resolve(text, text) else fail :invalid }
+  url.resolve(base else fail :no_base, text) else fail :invalid
+}
+
+// Resolves a reference that was read at the offset `start`.
+fn resolve_at(input: Scanner, start: Size, base: Text?, reference: [u8]) -> Text {
+  resolve(base, reference) catch e {
+    fail input.error_at(start, match e {
+      :invalid => "this isn't a valid address"
+      :no_base => "a relative address needs an @base before it"
+    })
+  }
+}
+
+fn read_base(edit input: Scanner) -> Text {
+  input.expect_token("<")
+  start = input.offset()
+  base = read_to_bracket(edit input)
+  if url.parse(base) is some(parts)
+      and parts.raw_scheme is not none
+      and parts.normalized_host() is not none {
+    return base
+  }
+
+  fail input.error_at(start, "a base needs a scheme and a host, as in <coap://lamp.local>")
+}
+
+fn read_link(edit input: Scanner, base: Text?) -> Link {
+  input.expect_token("<")
+  start = input.offset()
+  reference = read_to_bracket(edit input)
+  var link = Link { address: resolve_at(input, start, base, reference) }
+  while input.eat_token(";") { link.attributes.push(read_attribute(edit input, base)) }
   link
 }
 
-fn read_address(edit input: Scanner) -> Text {
-  input.expect_token("<")
-  start = input.offset()
-  address = copy input.eat_until('>')
-  if not input.eat(">") or url.parse(address) is none {
-    fail input.error_at(start, "expected a valid address, and then >")
-  }
-
-  address
+fn read_to_bracket(edit input: Scanner) -> Text {
+  reference = copy input.eat_until_one_of(address_ends)
+  if not input.eat(">") { fail input.error("expected `>`") }
+  reference
 }
 
-fn read_attribute(edit input: Scanner) -> Attribute {
+fn read_attribute(edit input: Scanner, base: Text?) -> Attribute {
   _ = input.skip_to_token()
   start = input.offset()
   name = input.eat_while(name_bytes).lower_ascii()
@@ -47,7 +86,12 @@ fn read_attribute(edit input: Scanner) -> Attribute {
     fail input.error_at(start, "an attribute can't be named href")
   }
 
-  Attribute { name, value: read_value(edit input) }
+  value = read_value(edit input)
+  if name != "anchor" { return Attribute { name, value } }
+
+  // An anchor is an address too: that of the resource which the link is from.
+  if value is :flag { fail input.error("expected a value") }
+  Attribute { name, value: :quoted(resolve_at(input, start, base, value.bytes()).into_bytes()) }
 }
 
 fn read_value(edit input: Scanner) -> Value {

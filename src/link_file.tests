@@ -36,10 +36,49 @@ test "comments, whitespace and a byte-order mark are left out" {
   expect links_in("").is_empty()
 }
 
+test "an address is resolved as in RFC 3986, section 5.4" {
+  (reference, resolved) = each(
+    ("g", "coap://a/b/c/g"),
+    ("./g/", "coap://a/b/c/g/"),
+    ("/g", "coap://a/g"),
+    ("//g", "coap://g"),
+    ("?y", "coap://a/b/c/d;p?y"),
+    ("#s", "coap://a/b/c/d;p?q#s"),
+    ("", "coap://a/b/c/d;p?q"),
+    ("..", "coap://a/b/"),
+    ("../../../g", "coap://a/g"),
+    ("g;x=1/../y", "coap://a/b/c/y"),
+    ("g?y/../x", "coap://a/b/c/g?y/../x"),
+    ("g:h", "g:h"),
+    ("http://x/y/../z", "http://x/z"),
+  )
+  expect links_in("@base <coap://a/b/c/d;p?q> <{reference}>;anchor=\"{reference}\"")
+    == ["<{resolved}>;anchor=\"{resolved}\""]
+}
+
+test "each device's links use its own base" {
+  text = """
+    @base <coap://[2001:db8::1]:61616>
+    <temp>;title="/temp"
+    @base <coaps://Lamp.local/v1/>
+    <state>;Anchor=/
+    """
+  expect links_in(text) == [
+    `<coap://[2001:db8::1]:61616/temp>;title="/temp"`,
+    `<coaps://lamp.local/v1/state>;anchor="coaps://lamp.local/"`,
+  ]
+}
+
 test error_in {
   "<coap://a/1>\nlamp"                       => "2:1 expected `<`"
-  "<coap://a/1"                              => "1:2 expected a valid address, and then >"
-  "<coap://a/1;obs,<coap://a/2>"             => "1:2 expected a valid address, and then >"
+  "<coap://a/1"                              => "1:12 expected `>`"
+  "<coap://a/1;obs,<coap://a/2>"             => "1:17 expected `>`"
+  "<coap://a/my lamp>"                       => "1:2 this isn't a valid address"
+  "</lamp>"                                  => "1:2 a relative address needs an @base before it"
+  `<coap://a/1>;anchor="/"`                  => "1:14 a relative address needs an @base before it"
+  "<coap://a/1>;anchor"                      => "1:20 expected a value"
+  "@base </lamp>"                            => "1:8 a base needs a scheme and a host, as in <coap://lamp.local>"
+  "@base <lamp.local:5683>"                  => "1:8 a base needs a scheme and a host, as in <coap://lamp.local>"
   "<coap://a/1>;"                            => "1:14 expected the name of an attribute"
   "<coap://a/1>;rt="                         => "1:17 expected a value"
   "<coap://a/1>;Href=x"                      => "1:14 an attribute can't be named href"
