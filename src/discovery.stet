@@ -1,5 +1,6 @@
 // Works out the reply to a datagram. Nothing here is told who sent it, or keeps anything afterward.
 import ./coap { Code, Header, Message, Option }
+import ./directory { Directory }
 
 const link_format = 40  // the number of application/link-format
 
@@ -16,14 +17,14 @@ table Refusal   | code: Code              | reason: Str {
 data Response { code: Code, options: List<Option> = [], payload: List<u8> = [] }
 
 // Returns none if the datagram gets no reply.
-pub fn reply_to(datagram: [u8]) -> Message? {
+pub fn reply_to(directory: Directory, datagram: [u8]) -> Message? {
   header = try coap.read_header(datagram)
   if not header.is_request() { return reject(header) }
   request = coap.decode(datagram) catch _ { return reject(header) }
 
   // A non-confirmable request with a bad option is rejected, and not answered with 4.02.
   if header.kind is :non_confirmable and request.has_bad_option() { return reject(header) }
-  Response { code, options, payload } = respond(request) catch refusal {
+  Response { code, options, payload } = respond(directory, request) catch refusal {
     Response { code: refusal.code, payload: refusal.reason.bytes }
   }
 
@@ -45,9 +46,13 @@ fn reject(header: Header) -> Message? {
   Message { header: Header { kind: :reset, code: Code.empty.number, id: header.id } }
 }
 
-fn respond(request: Message) -> Response fails Refusal {
+fn respond(directory: Directory, request: Message) -> Response fails Refusal {
   if refusal_of(request) is some(refusal) { fail refusal }
-  Response { code: :content, options: [coap.number_option(:content_format, link_format)] }
+  Response {
+    code: :content,
+    options: [coap.number_option(:content_format, link_format)],
+    payload: directory.answer(),
+  }
 }
 
 // Returns none if the request is a GET of the links, in a form that this server can answer.

@@ -1,5 +1,7 @@
 // Option numbers and codes are written out here, as the RFCs give them.
 
+const no_links = Directory([])
+
 fn option(number: u16, value: [u8]) -> Option { Option { number, value } }
 
 // A GET of /.well-known/core, with more options.
@@ -10,7 +12,7 @@ fn get(options: [Option], kind: coap.Kind = :confirmable) -> List<u8> {
   })
 }
 
-fn code_for(options: [Option]) -> u8? { reply_to(get(options))?.header.code }
+fn code_for(options: [Option]) -> u8? { reply_to(no_links, get(options))?.header.code }
 
 test "the host, the port and elective options make no difference" {
   expect code_for([option(3, "finder.local"), option(7, [0x16, 0x33])]) == 0x45
@@ -25,7 +27,7 @@ test "a critical option that's unknown, repeated or the wrong size is 4.02" {
     [option(3, [])],
   )
   expect code_for(options) == 0x82
-  expect reply_to(get(options, :non_confirmable)) is none
+  expect reply_to(no_links, get(options, :non_confirmable)) is none
 }
 
 test "only link-format is acceptable" {
@@ -41,5 +43,7 @@ test "a request for a proxy is 5.05" {
 }
 
 test "no reply draws a reply" (message: Message) {
-  if reply_to(coap.encode(message)) is some(reply) { expect reply_to(coap.encode(reply)) is none }
+  if reply_to(no_links, coap.encode(message)) is some(reply) {
+    expect reply_to(no_links, coap.encode(reply)) is none
+  }
 }

@@ -1,13 +1,21 @@
 // These tests run the real main on a simulated network and clock.
-import server/scenarios { checkpoint, send_sigterm, udp_connect_to, write_bytes }
+import server/scenarios { checkpoint, run_command, send_sigterm, udp_connect_to, write_bytes }
 
 with scenarios
 
-fn with_server(scenario: fn()) {
-  scenarios.run(main, settings: ["--listen", "127.0.0.1:8090"], () => {
-    udp_connect_to("phone", scenarios.port)
-    scenario()
-  })
+const lamp_file = "@base <coap://lamp> </on>;rt=light"
+const lamp_answer = "<coap://lamp/on>;rt=light"
+
+fn with_server(links: Str = lamp_file, scenario: fn()) {
+  scenarios.run(
+    main,
+    settings: ["--listen", "127.0.0.1:8090", "--links", "home.links"],
+    files: [("home.links", links)],
+    () => {
+      udp_connect_to("phone", scenarios.port)
+      scenario()
+    },
+  )
 }
 
 // Returns the reply, which is empty if there was none.
@@ -18,8 +26,9 @@ const core_path = concat([[0xbb], ".well-known", [0x04], "core"])
 test "a request is answered in kind, with its id and its token" {
   with_server(() => {
     expect send("phone", concat([[0x41, 0x01, 1, 2, 0xaa], core_path]))
-      == [0x61, 0x45, 1, 2, 0xaa, 0xc1, 40]
-    expect send("phone", concat([[0x50, 0x01, 1, 3], core_path])) == [0x50, 0x45, 1, 3, 0xc1, 40]
+      == concat([[0x61, 0x45, 1, 2, 0xaa, 0xc1, 40, 0xff], lamp_answer])
+    expect send("phone", concat([[0x50, 0x01, 1, 3], core_path]))
+      == concat([[0x50, 0x45, 1, 3, 0xc1, 40, 0xff], lamp_answer])
   })
 }
 
@@ -49,6 +58,18 @@ test "anything else that isn't a request gets no reply" {
     expect send("phone", [0x50, 0x01, 0, 2, 0xff]).is_empty()
     expect send("phone", concat([[0x60, 0x01, 0, 3], core_path])).is_empty()
     expect send("phone", [0x70, 0x00, 0, 4]).is_empty()
+  })
+}
+
+test "the server doesn't start with a file that's missing or invalid" {
+  scenarios.run(main, autostart: false, files: [("bad.links", "# lamp\n</on>")], () => {
+    bad = run_command("--listen 127.0.0.1:8090 --links bad.links")
+    expect bad.exit_code == 2
+    reason = "a relative address needs an @base before it, on line 2, column 2"
+    expect bad.stderr == "finder: --links: \"bad.links\": \"{reason}\"\n"
+
+    missing = run_command("--listen 127.0.0.1:8090 --links missing.links")
+    expect missing.exit_code == 2 and missing.stderr.contains("missing.links")
   })
 }
 
