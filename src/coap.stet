@@ -20,6 +20,7 @@ pub table Code           | number: u8 {
   empty                  | 0x00
   get                    | 0x01
   content                | 0x45
+  bad_request            | 0x80
   bad_option             | 0x82
   not_found              | 0x84
   method_not_allowed     | 0x85
@@ -30,10 +31,13 @@ pub table Code           | number: u8 {
 // The options that this server knows, and the sizes that their values may have (section 5.10).
 pub table OptionName | number: u16 | min_size: Int | max_size: Int | may_repeat: Bool {
   uri_host           | 3           | 1             | 255           | false
+  etag               | 4           | 1             | 8             | true
   uri_port           | 7           | 0             | 2             | false
   uri_path           | 11          | 0             | 255           | true
   content_format     | 12          | 0             | 2             | false
   accept             | 17          | 0             | 2             | false
+  block2             | 23          | 0             | 3             | false
+  size2              | 28          | 0             | 4             | false
   proxy_uri          | 35          | 1             | 1034          | false
   proxy_scheme       | 39          | 1             | 255           | false
 }

@@ -1,16 +1,19 @@
 // Works out the reply to a datagram. Nothing here is told who sent it, or keeps anything afterward.
-import ./coap { Code, Header, Message, Option }
+import ./blocks { Position }
+import ./coap { Code, Header, Message, Option, OptionName }
 import ./directory { Directory }
 
 const link_format = 40  // the number of application/link-format
 
 // The reasons are short, since they're sent to small devices.
-table Refusal   | code: Code              | reason: Str {
-  bad_option    | :bad_option             | "unsupported option"
-  proxy_request | :proxying_not_supported | "not a proxy"
-  wrong_path    | :not_found              | "try /.well-known/core"
-  wrong_method  | :method_not_allowed     | "only GET"
-  wrong_format  | :not_acceptable         | "only link-format"
+table Refusal    | code: Code              | reason: Str {
+  bad_option     | :bad_option             | "unsupported option"
+  proxy_request  | :proxying_not_supported | "not a proxy"
+  wrong_path     | :not_found              | "try /.well-known/core"
+  wrong_method   | :method_not_allowed     | "only GET"
+  wrong_format   | :not_acceptable         | "only link-format"
+  bad_block_size | :bad_request            | "bad block size"
+  past_the_end   | :bad_request            | "no such block"
 }
 
 // The parts of a reply that don't depend on how the request was sent.
@@ -48,11 +51,26 @@ fn reject(header: Header) -> Message? {
 
 fn respond(directory: Directory, request: Message) -> Response fails Refusal {
   if refusal_of(request) is some(refusal) { fail refusal }
-  Response {
-    code: :content,
-    options: [coap.number_option(:content_format, link_format)],
-    payload: directory.answer(),
+  position = position_of(request) else fail :bad_block_size
+  answer = directory.answer()
+  block = blocks.cut(answer, position) else fail :past_the_end
+  var options: List<Option> = [
+    Option { number: OptionName.etag.number, value: block.tag },
+    coap.number_option(:content_format, link_format),
+  ]
+
+  // A caller that knows nothing of blocks would reject this option, so it's only sent if it was
+  // asked for or is needed.
+  if request.has(:block2) or block.has_more {
+    options.push(coap.number_option(:block2, position.to_option(block.has_more)))
+    options.push(coap.number_option(:size2, u32(answer.size)))
   }
+
+  Response { code: :content, options, payload: block.bytes }
+}
+
+fn position_of(request: Message) -> Position? {
+  Position.from_option(request.number(:block2) else return Position {})
 }
 
 // Returns none if the request is a GET of the links, in a form that this server can answer.

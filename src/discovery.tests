@@ -1,4 +1,5 @@
 // Option numbers and codes are written out here, as the RFCs give them.
+import ./link { Link }
 
 const no_links = Directory([])
 
@@ -46,4 +47,57 @@ test "no reply draws a reply" (message: Message) {
   if reply_to(no_links, coap.encode(message)) is some(reply) {
     expect reply_to(no_links, coap.encode(reply)) is none
   }
+}
+
+// A directory whose whole answer has this many bytes.
+fn directory_of_size(size: Int) -> Directory {
+  Directory([
+    Link { address: "a:{List.filled_by(size, i => "{i}").join("").first_bytes(size - 4)}" },
+  ])
+}
+
+fn reply(directory: Directory, options: [Option]) -> Message {
+  reply_to(directory, get(options)) else panic("a request gets a reply")
+}
+
+test "a caller that doesn't ask for blocks only gets them for over 1,024 bytes" {
+  whole = reply(directory_of_size(1024), [])
+  expect whole.payload.size == 1024 and whole.options.map(each => each.number) == [4, 12]
+
+  first = reply(directory_of_size(1025), [])
+  expect first.payload.size == 1024
+  expect first.options[2..] == [option(23, [0x0e]), option(28, [4, 1])]
+}
+
+test "the reserved block size and a block past the end are 4.00" {
+  expect code_for([option(23, [0x07])]) == 0x80
+  expect code_for([option(23, [0x10])]) == 0x80
+  expect code_for([option(23, [])]) == 0x45
+}
+
+type AnswerSize = Int where 4 <= it <= 3000
+type Exponent = Int where 0 <= it <= 6
+
+test "blocks join into the answer, even if the caller changes their size" (
+  size: AnswerSize,
+  exponents: List<Exponent>,
+) {
+  directory = directory_of_size(size)
+  var joined = List<u8>(), tags = Set<List<u8>>(), turn = 0
+  loop {
+    // A block begins at a multiple of its size.
+    var exponent: Int = exponents.get(turn) else 3
+    while joined.size % (16 << exponent) != 0 { exponent -= 1 }
+    asked = u32(joined.size / (16 << exponent) * 16 + exponent)
+
+    block = reply(directory, [coap.number_option(:block2, asked)])
+    expect block.number(:size2) == u32(size)
+    tags.extend(block.values(:etag))
+    joined.extend(block.payload)
+    if block.number(:block2) == asked { break }
+    expect block.number(:block2) == asked + 8 and block.payload.size == 16 << exponent
+    turn += 1
+  }
+
+  expect joined == directory.answer() and tags.size == 1
 }

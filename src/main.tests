@@ -1,5 +1,6 @@
 // These tests run the real main on a simulated network and clock.
 import server/scenarios { checkpoint, run_command, send_sigterm, udp_connect_to, write_bytes }
+import ./blocks
 
 with scenarios
 
@@ -25,10 +26,11 @@ const core_path = concat([[0xbb], ".well-known", [0x04], "core"])
 
 test "a request is answered in kind, with its id and its token" {
   with_server(() => {
+    content = concat([[0x48], blocks.tag_of(lamp_answer), [0x81, 40, 0xff], lamp_answer])
     expect send("phone", concat([[0x41, 0x01, 1, 2, 0xaa], core_path]))
-      == concat([[0x61, 0x45, 1, 2, 0xaa, 0xc1, 40, 0xff], lamp_answer])
+      == concat([[0x61, 0x45, 1, 2, 0xaa], content])
     expect send("phone", concat([[0x50, 0x01, 1, 3], core_path]))
-      == concat([[0x50, 0x45, 1, 3, 0xc1, 40, 0xff], lamp_answer])
+      == concat([[0x50, 0x45, 1, 3], content])
   })
 }
 
