@@ -35,6 +35,7 @@ pub table OptionName | number: u16 | min_size: Int | max_size: Int | may_repeat:
   uri_port           | 7           | 0             | 2             | false
   uri_path           | 11          | 0             | 255           | true
   content_format     | 12          | 0             | 2             | false
+  uri_query          | 15          | 0             | 255           | true
   accept             | 17          | 0             | 2             | false
   block2             | 23          | 0             | 3             | false
   size2              | 28          | 0             | 4             | false

@@ -2,18 +2,24 @@
 import ./blocks { Position }
 import ./coap { Code, Header, Message, Option, OptionName }
 import ./directory { Directory }
+import ./filter { Filter }
 
 const link_format = 40  // the number of application/link-format
 
+// Each filter may be tried on every link, so this bounds the work that one datagram can ask for.
+const max_filters = 32
+
 // The reasons are short, since they're sent to small devices.
-table Refusal    | code: Code              | reason: Str {
-  bad_option     | :bad_option             | "unsupported option"
-  proxy_request  | :proxying_not_supported | "not a proxy"
-  wrong_path     | :not_found              | "try /.well-known/core"
-  wrong_method   | :method_not_allowed     | "only GET"
-  wrong_format   | :not_acceptable         | "only link-format"
-  bad_block_size | :bad_request            | "bad block size"
-  past_the_end   | :bad_request            | "no such block"
+table Refusal      | code: Code              | reason: Str {
+  bad_option       | :bad_option             | "unsupported option"
+  proxy_request    | :proxying_not_supported | "not a proxy"
+  wrong_path       | :not_found              | "try /.well-known/core"
+  wrong_method     | :method_not_allowed     | "only GET"
+  wrong_format     | :not_acceptable         | "only link-format"
+  nameless_filter  | :bad_request            | "filter has no name"
+  too_many_filters | :bad_request            | "too many filters"
+  bad_block_size   | :bad_request            | "bad block size"
+  past_the_end     | :bad_request            | "no such block"
 }
 
 // The parts of a reply that don't depend on how the request was sent.
@@ -52,7 +58,7 @@ fn reject(header: Header) -> Message? {
 fn respond(directory: Directory, request: Message) -> Response fails Refusal {
   if refusal_of(request) is some(refusal) { fail refusal }
   position = position_of(request) else fail :bad_block_size
-  answer = directory.answer()
+  answer = directory.answer(filters_of(request))
   block = blocks.cut(answer, position) else fail :past_the_end
   var options: List<Option> = [
     Option { number: OptionName.etag.number, value: block.tag },
@@ -67,6 +73,13 @@ fn respond(directory: Directory, request: Message) -> Response fails Refusal {
   }
 
   Response { code: :content, options, payload: block.bytes }
+}
+
+fn filters_of(request: Message) -> List<Filter> fails Refusal {
+  // An address that ends in `?` has one empty part, which asks for nothing.
+  queries = request.values(:uri_query).filter(query => not query.is_empty())
+  if queries.size > max_filters { fail :too_many_filters }
+  queries.map(query => filter.parse(query) else fail Refusal.nameless_filter)
 }
 
 fn position_of(request: Message) -> Position? {

@@ -1,5 +1,6 @@
 // Option numbers and codes are written out here, as the RFCs give them.
 import ./link { Link }
+import ./link_file
 
 const no_links = Directory([])
 
@@ -60,6 +61,33 @@ fn reply(directory: Directory, options: [Option]) -> Message {
   reply_to(directory, get(options)) else panic("a request gets a reply")
 }
 
+const home = """
+  @base <coap://h>
+  </1>;rt=light;if=sensor, </2>;rt=lamp;if=actuator, </3>;rt=temp;if=sensor;title="x,rt=light"
+  """
+
+fn found_at_home(queries: [Str]) -> Text {
+  found = reply(Directory(link_file.parse(home)), queries.map(query => option(15, query)))
+  expect found.header.code == 0x45
+  found.payload.utf8_lossy()
+}
+
+test "a link has to meet every filter" {
+  light = "<coap://h/1>;rt=light;if=sensor"
+  expect found_at_home(["rt=l*"]) == "{light},<coap://h/2>;rt=lamp;if=actuator"
+  expect found_at_home(["rt=light"]) == light
+  expect found_at_home(["rt=l*", "if=sensor"]) == light
+  expect found_at_home(["if=sensor", "", "rt=l*"]) == light
+  expect found_at_home(["rt=light", "rt=lamp"]) == ""
+  expect found_at_home(["unknown=1"]) == ""
+}
+
+test "a filter with no name, or a 33rd filter, is 4.00" {
+  expect code_for([option(15, "=light")]) == 0x80
+  expect code_for(List.filled(32, option(15, "rt"))) == 0x45
+  expect code_for(List.filled(33, option(15, "rt"))) == 0x80
+}
+
 test "a caller that doesn't ask for blocks only gets them for over 1,024 bytes" {
   whole = reply(directory_of_size(1024), [])
   expect whole.payload.size == 1024 and whole.options.map(each => each.number) == [4, 12]
@@ -99,5 +127,5 @@ test "blocks join into the answer, even if the caller changes their size" (
     turn += 1
   }
 
-  expect joined == directory.answer() and tags.size == 1
+  expect joined == directory.answer([]) and tags.size == 1
 }

@@ -1,0 +1,42 @@
+// The filters in a request's query, and which links meet them (RFC 6690, section 4.1).
+import ./link { Attribute, Link }
+
+pub type Pattern = exact(List<u8>) | prefix(List<u8>)
+
+// The name is in lower case, as an attribute's is.
+pub data Filter { name: List<u8>, pattern: Pattern }
+
+// Reads `name=value`, `name=prefix*`, or a `name` alone, which accepts any value. Returns none if
+// the name is empty. CoAP sends each part of a query by itself, with its escapes already decoded.
+pub fn parse(query: [u8]) -> Filter? {
+  (name, value) = query.cut('=')
+  if name.is_empty() { return none }
+  wanted = value else "*".bytes
+  pattern: Pattern = if wanted.strip_suffix("*") is some(start) {
+    :prefix(start)
+  } else {
+    :exact(wanted)
+  }
+
+  Filter { name: name.lower_ascii(), pattern }
+}
+
+pub fn Filter.accepts(self, link: Link) -> Bool {
+  if @name == "href" { return @pattern.matches(link.address) }
+  link.attributes.any(attribute => @name == attribute.name.bytes and @pattern.finds(attribute))
+}
+
+fn Pattern.finds(self, attribute: Attribute) -> Bool {
+  value = attribute.value.bytes()
+  @matches(value) or (is_list(attribute.name) and value.words().any(word => @matches(word)))
+}
+
+// These attributes hold several values, with spaces between them.
+fn is_list(name: Str) -> Bool { name is "rt" | "if" | "rel" | "rev" | "ct" }
+
+fn Pattern.matches(self, value: [u8]) -> Bool {
+  match self {
+    :exact(whole) => value == whole
+    :prefix(start) => value.starts_with(start)
+  }
+}
