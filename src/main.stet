@@ -18,17 +18,45 @@ import ./link_file
 // CoAP asks senders to stay within 1,152 bytes, and this is all that one Ethernet frame holds.
 const max_datagram_size = 1500
 
+// Each block is cut from an answer that's worked out afresh, so this bounds a request's work. It
+// has to stay within 16 MiB, which is as far as blocks of 16 bytes can be numbered.
+const max_answer_size = 4 << 20
+
+const reload_interval = 2s
+
+// A request takes the directory once, so a reload can't change it partway through a reply.
+shared port Current = Loaded { get, set }
+
+type Loaded { directory: Frozen<Directory> }
+
+fn Loaded.get(self) -> Frozen<Directory> { @directory }
+
+fn Loaded.set(edit self, take directory: Frozen<Directory>) { @directory = directory }
+
 data Options is cli.Cli {
   listen: net.Address,  // the UDP address to serve, such as 127.0.0.1:5683
   links: cli.File,      // the file that describes the devices' resources
 }
 
-fn load(file: Path) -> Directory {
+fn load(file: Path) -> Frozen<Directory> {
   links = link_file.parse(io.read_text(file)) catch scan.ParseError(e) {
     fail settings.invalid("--links", "{file.display()}: {e}")
   }
 
-  Directory(links)
+  directory = Directory(links)
+  if directory.answer([]).size > max_answer_size {
+    fail settings.invalid(
+      "--links",
+      "{file.display()}: the links come to over {max_answer_size} bytes",
+    )
+  }
+
+  Frozen.of(directory)
+}
+
+// If the new file is invalid, that's logged, and the last good one stays in use.
+fn reload_on_change(file: Path) {
+  settings.on_reload([file], reload_interval, _ => load(file), directory => Current.set(directory))
 }
 
 data Datagram { sender: net.Peer, bytes: List<u8> }
@@ -42,19 +70,19 @@ fn next_datagram(socket: net.Socket) -> tasks.Next<Datagram> {
   }
 }
 
-fn handle_datagram(socket: net.Socket, directory: Directory, datagram: Datagram) {
-  reply = discovery.reply_to(directory, datagram.bytes) else return
+fn handle_datagram(socket: net.Socket, datagram: Datagram) {
+  reply = discovery.reply_to(Current.get().value, datagram.bytes) else return
 
   // A reply that can't be sent is like one that the network lost, and the caller asks again.
   _ = Udp.reply(socket, datagram.sender, coap.encode(reply))
 }
 
 // Returns true if it was canceled, and false if the socket failed.
-fn serve(socket: net.Socket, directory: Directory) -> Bool {
+fn serve(socket: net.Socket) -> Bool {
   tasks.workers<Datagram>(
     limits: tasks.request_limits,
     () => next_datagram(socket),
-    datagram => handle_datagram(socket, directory, datagram),
+    datagram => handle_datagram(socket, datagram),
   )
   tasks.is_canceled()
 }
@@ -62,13 +90,20 @@ fn serve(socket: net.Socket, directory: Directory) -> Bool {
 // The exit code is 2 for a bad option or file, and 1 if the socket can't be opened or fails.
 fn main() -> u8 {
   Options { listen, links } = cli.read<Options>("finder") catch e { return cli.report(e) }
-  directory = load(links.path()) catch e { return io.report(2, "finder: {e}") }
+  file = links.path()
+  directory = load(file) catch e { return io.report(2, "finder: {e}") }
   _serving = serving.begin()
   socket = net.listen_udp(listen.host, listen.port) catch e { return io.report(1, "finder: {e}") }
   port = LocalPort.of_socket(socket) else return io.report(1, "finder: the socket has no port")
   Console.line("listening on {listen.line_with_port(port)}")
 
-  was_told_to_stop =
-    tasks.cancel_when(() => serve(socket, directory), () => { _ = Signal.wait_for_term() })
-  if was_told_to_stop { 0 } else { io.report(1, "finder: the socket failed") }
+  with Current = Loaded { directory } {
+    was_told_to_stop = tasks.cancel_when(
+      () => serve(socket),
+      () => {
+        tasks.cancel_when(() => { _ = Signal.wait_for_term() }, () => reload_on_change(file))
+      },
+    )
+    if was_told_to_stop { 0 } else { io.report(1, "finder: the socket failed") }
+  }
 }

@@ -1,5 +1,8 @@
 // These tests run the real main on a simulated network and clock.
-import server/scenarios { checkpoint, run_command, send_sigterm, udp_connect_to, write_bytes }
+import server/scenarios {
+  checkpoint, kill, reload_config, remove_file, run_command, send_sigterm, start, udp_connect_to,
+  wait, write_bytes, write_file,
+}
 import ./blocks
 
 with scenarios
@@ -80,5 +83,103 @@ test "the server stops cleanly when it's told to" {
     since = checkpoint()
     send_sigterm()
     expect since.exit_codes() == [0]
+  })
+}
+
+// ## Transfers
+
+data Received { tag: List<u8>, payload: List<u8>, has_more: Bool }
+
+// Fetches one 16-byte block of the lights.
+fn fetch(client: Str, number: u8) -> Received {
+  query = concat([[0x48], "rt=light"])
+  request = concat([[0x40, 0x01, 0, number], core_path, query, [0x81, number * 16]])
+  reply = coap.decode(send(client, request))
+  expect reply.header.code == 0x45
+  block_option = reply.number(:block2) else panic("a block has this option")
+  Received {
+    tag: reply.values(:etag)[0],
+    payload: reply.payload,
+    has_more: (block_option & 8) != 0,
+  }
+}
+
+// Fetches all the lights, and starts again whenever the tag changes, as a caller should.
+fn fetch_all(client: Str) -> Text {
+  var received = List<Received>()
+  while received.last()?.has_more != false {
+    block = fetch(client, u8(received.size))
+    if received.all(earlier => earlier.tag == block.tag) {
+      received.push(block)
+    } else {
+      received.clear()
+    }
+  }
+
+  concat(received.map(block => block.payload[..])).utf8_lossy()
+}
+
+// Both of its blocks differ from lamp_answer's, so a mix of the two would show.
+const bulb_answer = "<coap://bulb/up>;rt=light;obs"
+
+test "a transfer goes on after a restart, from another address, and after an edit to other links" {
+  with_server(() => {
+    first = fetch("phone", 0)
+    kill()
+    start([])
+    reload_config([("home.links", "{lamp_file} </heat>;rt=temperature")])
+    expect send("phone", concat([[0x40, 0x01, 0, 1], core_path])).ends_with("rt=temperature")
+
+    udp_connect_to("tablet", scenarios.port)
+    second = fetch("tablet", 1)
+    expect second.tag == first.tag and first.payload + second.payload == lamp_answer
+  })
+}
+
+test "an edit is noticed without a signal, and changes the tag" {
+  with_server(() => {
+    before = fetch("phone", 1)
+    write_file("home.links", bulb_answer)
+    wait(7s)
+    expect fetch("phone", 1).tag != before.tag
+    expect fetch_all("phone") == bulb_answer
+  })
+}
+
+test "a file that's invalid, empty or gone leaves the last good links in use" {
+  with_server(() => {
+    since = checkpoint()
+    reload_config([("home.links", "{bulb_answer};title=\"")])
+    expect since.was_logged("this quote is never closed")
+    expect fetch_all("phone") == lamp_answer
+
+    reload_config([("home.links", "")])
+    expect fetch_all("phone") == lamp_answer
+
+    remove_file("home.links")
+    wait(7s)
+    expect fetch_all("phone") == lamp_answer
+
+    reload_config([("home.links", bulb_answer)])
+    expect fetch_all("phone") == bulb_answer
+  })
+}
+
+type Delay = Int where 0 <= it <= 400
+
+test "callers who fetch during a reload get the old answer or the new one" (delay_ms: Delay) {
+  with_server(() => {
+    for i in 0..3 { udp_connect_to("caller-{i}", scenarios.port) }
+    (answers, _) = simulate(
+      only: [],
+      () => tasks.all(
+        () => tasks.map_index(3, i => fetch_all("caller-{i}")),
+        () => {
+          _ = tasks.sleep(Duration.from_ms(delay_ms))
+          reload_config([("home.links", bulb_answer)])
+        },
+      ),
+    )
+    expect answers.all(answer => answer == lamp_answer or answer == bulb_answer)
   })
 }
