@@ -1,0 +1,159 @@
+#!/usr/bin/env python3
+# Tries the built server over real UDP, with a client that shares no code with it: random queries
+# against a plain model, a flood of damaged datagrams, a reload, and the largest file allowed.
+import contextlib
+import os
+import random
+import socket
+import subprocess
+import time
+
+COMMAND = [os.environ["PROGRAM"], "--listen", "127.0.0.1:0", "--links", "home.links"]
+MAX_ANSWER_SIZE = 4 << 20
+ETAG, URI_PATH, URI_QUERY, BLOCK2, SIZE2 = 4, 11, 15, 23, 28
+rng = random.Random(1)
+
+
+def save(text):
+    with open("new.links", "w", encoding="utf-8") as file:
+        file.write(text)
+    os.rename("new.links", "home.links")
+
+
+@contextlib.contextmanager
+def server(text):
+    save(text)
+    process = subprocess.Popen(COMMAND, stdout=subprocess.PIPE)
+    try:
+        with socket.socket(socket.AF_INET, socket.SOCK_DGRAM) as client:
+            client.connect(("127.0.0.1", int(process.stdout.readline().split(b":")[-1])))
+            client.settimeout(2)
+            yield client
+        process.terminate()
+        assert process.wait(10) == 0
+    finally:
+        process.kill()
+
+
+def request(queries, number, exponent):
+    options = [(URI_PATH, b".well-known"), (URI_PATH, b"core")]
+    options += [(URI_QUERY, query.encode()) for query in queries]
+    options += [(BLOCK2, (number << 4 | exponent).to_bytes(3, "big"))]
+    out, previous = b"\x44\x01" + rng.randbytes(6), 0
+    for option, value in options:
+        out += bytes([(option - previous) << 4 | min(len(value), 13)])
+        out += (bytes([len(value) - 13]) if len(value) >= 13 else b"") + value
+        previous = option
+    return out
+
+
+def exchange(client, datagram):
+    """Returns the reply with the same id and token, and asks again if there's none."""
+    for _ in range(15):
+        client.send(datagram)
+        with contextlib.suppress(socket.timeout):
+            while (reply := client.recv(2048))[2:8] != datagram[2:8]:
+                pass
+            return reply
+    raise AssertionError("no reply")
+
+
+def get_block(client, queries, number, exponent):
+    reply = exchange(client, request(queries, number, exponent))
+    assert reply[:2] == b"\x64\x45", reply
+    options, option, rest = {}, 0, reply[8:]
+    while rest and rest[0] != 0xFF:
+        option, end = option + (rest[0] >> 4), 1 + (rest[0] & 15)
+        options[option], rest = rest[1:end], rest[end:]
+    block = int.from_bytes(options[BLOCK2], "big")
+    assert (block >> 4, block & 7) == (number, exponent)
+    return options, rest[1:], bool(block & 8)
+
+
+def get_all(client, queries, exponent):
+    parts, tags, has_more = [], set(), True
+    while has_more:
+        options, payload, has_more = get_block(client, queries, len(parts), exponent)
+        parts.append(payload)
+        tags.add(options[ETAG])
+    answer = b"".join(parts)
+    assert len(tags) == 1 and int.from_bytes(options[SIZE2], "big") == len(answer)
+    return answer.decode()
+
+
+def random_value():
+    return "".join(rng.choices('aab ,;"\\é<', k=rng.randrange(4)))
+
+
+def meets(address, attributes, query):
+    name, wanted = query.split("=", 1)
+    values = [value for key, value in [("href", address)] + attributes if key == name]
+    if name == "rt":
+        values += [word for value in values for word in value.split()]
+    if wanted.endswith("*"):
+        return any(value.startswith(wanted[:-1]) for value in values)
+    return wanted in values
+
+
+def written(address, attributes):
+    escaped = [(key, value.replace("\\", "\\\\").replace('"', '\\"')) for key, value in attributes]
+    return f"<{address}>" + "".join(f';{key}="{value}"' for key, value in escaped)
+
+
+def check_against_model():
+    names, text, links = ["rt", "title"], "", []
+    for i in range(200):
+        attributes = [(rng.choice(names), random_value()) for _ in range(rng.randrange(4))]
+        text += f"@base <coap://d{i}/v1/old>\n{written('r', attributes)},\n"
+        links.append((f"coap://d{i}/v1/r", attributes))
+
+    with server(text) as client:
+        for _ in range(400):
+            choices = [f"{name}={random_value()}{end}" for name in names for end in ["", "*"]]
+            queries = rng.sample(choices + ["href=coap://d1*"], rng.randrange(4))
+            found = [written(*link) for link in links if all(meets(*link, q) for q in queries)]
+            assert get_all(client, queries, rng.randrange(7)) == ",".join(found), queries
+
+
+def check_flood_and_reload():
+    with server("<coap://old/>") as client:
+        for count in range(50_000):
+            datagram = bytearray(request(["rt=a*", "href=coap://old/"], 0, 0))
+            datagram[rng.randrange(len(datagram))] = rng.randrange(256)
+            client.send(datagram[: rng.randrange(80)])
+            if count % 100 == 0:
+                assert get_all(client, [], 0) == "<coap://old/>"
+        client.send(bytes(60_000))
+
+        save("<coap://new/>")
+        deadline = time.monotonic() + 30
+        while get_all(client, [], 0) != "<coap://new/>":
+            assert time.monotonic() < deadline, "the new file wasn't loaded"
+            time.sleep(0.1)
+
+
+def check_largest_file():
+    links = [f'<coap://d{i}/temp>;rt="temperature";title="Room {i}, {"x" * 35}"' for i in range(42_000)]
+    text = ",".join(links)
+    text += f",<coap://last/{'y' * (MAX_ANSWER_SIZE - len(text) - 15)}>"
+    assert len(text) == MAX_ANSWER_SIZE
+
+    with server(text) as client:
+        for exponent in range(7):
+            size = 16 << exponent
+            last = MAX_ANSWER_SIZE // size - 1
+            for number in [0, rng.randrange(last), last]:
+                _, payload, has_more = get_block(client, [], number, exponent)
+                assert payload.decode() == text[number * size :][:size]
+                assert has_more == (number < last)
+        found = [link for link in links if link.startswith("<coap://d41")]
+        assert get_all(client, ["rt=temp*"] * 31 + ["href=coap://d41*"], 6) == ",".join(found)
+
+    save(text[:-1] + "y>")
+    refused = subprocess.run(COMMAND, capture_output=True, timeout=30)
+    assert refused.returncode == 2 and b"over 4194304 bytes" in refused.stderr, refused
+
+
+check_against_model()
+check_flood_and_reload()
+check_largest_file()
