@@ -21,12 +21,38 @@ pub fn parse(query: [u8]) -> Filter? {
   Filter { name: name.lower_ascii(), pattern }
 }
 
+// What it means for a link to meet a filter.
+pub spec fn meets(link: Link, filter: Filter) -> Bool {
+  if filter.name == "href" { return fits(link.address.bytes, filter.pattern) }
+  any attribute in link.attributes {
+    attribute.name.bytes == filter.name and offers(attribute, filter.pattern)
+  }
+}
+
+spec fn offers(attribute: Attribute, pattern: Pattern) -> Bool {
+  value = attribute.value.bytes()
+  if fits(value, pattern) { return true }
+  attribute.name is "rt" | "if" | "rel" | "rev" | "ct"
+    and any word in value.words().remaining() { fits(word, pattern) }
+}
+
+spec fn fits(value: [u8], pattern: Pattern) -> Bool {
+  match pattern {
+    :exact(whole) => value == whole
+    :prefix(start) => start.size <= value.size and value[..start.size] == start
+  }
+}
+
 pub fn Filter.accepts(self, link: Link) -> Bool {
+  claim result == meets(link, self)
+
   if @name == "href" { return @pattern.matches(link.address) }
   link.attributes.any(attribute => @name == attribute.name.bytes and @pattern.finds(attribute))
 }
 
 fn Pattern.finds(self, attribute: Attribute) -> Bool {
+  claim result == offers(attribute, self)
+
   value = attribute.value.bytes()
   @matches(value) or (is_list(attribute.name) and value.words().any(word => @matches(word)))
 }
