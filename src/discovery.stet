@@ -27,6 +27,18 @@ data Response { code: Code, options: List<Option> = [], payload: List<u8> = [] }
 
 // Returns none if the datagram gets no reply.
 pub fn reply_to(directory: Directory, datagram: [u8]) -> Message? {
+  // A reply with content is a block of the answer to its own request, and says which one.
+  claim if result is some(reply) and reply.header.code == Code.content.number {
+    coap.decode(datagram) returns request
+      and filters_of(request) returns filters
+      and position_of(request) is some(position)
+      and blocks.cut(directory.answer(filters), position) is some(block)
+      and reply.payload == block.bytes
+      and reply.values(:etag) == [block.tag]
+      and (reply.options.has(coap.number_option(:block2, position.to_option(block.has_more)))
+        or not (request.has(:block2) or block.has_more))
+  }
+
   header = try coap.read_header(datagram)
   if not header.is_request() { return reject(header) }
   request = coap.decode(datagram) catch _ { return reject(header) }
