@@ -95,6 +95,18 @@ fn read_attribute(edit input: Scanner, base: Text?) -> Attribute {
 }
 
 fn read_value(edit input: Scanner) -> Value {
+  // A quoted value is taken whole, so nothing in it is ever read as a separator.
+  claim every value: List<u8> {
+    written = ['='] + quoting.quoted(value)
+    if (old input.rest).bytes.starts_with(written)
+        and every byte in value { not is_control(byte) } {
+      succeeds
+        and result is :quoted(found)
+        and found == value
+        and (old input.rest).bytes == written + input.rest.bytes
+    }
+  }
+
   if not input.eat("=") { return :flag }
   if input.peek_byte() == '"' { return :quoted(read_quoted(edit input)) }
   bare = input.eat_while(bare_value_bytes)
@@ -106,10 +118,12 @@ fn read_quoted(edit input: Scanner) -> List<u8> {
   unquoted = quoting.unquote(input.rest) else fail input.error("this quote is never closed")
 
   // Without this, a forgotten quote would swallow the links on the following lines.
-  if unquoted.value.any(byte => byte is 0..=8 | 10..=31 | 127) {
+  if unquoted.value.any(is_control) {
     fail input.error("a quoted value can't hold a line break or a control character")
   }
 
   _ = input.eat(input.rest.first_bytes(unquoted.size))
   unquoted.value
 }
+
+fn is_control(byte: u8) -> Bool { (byte < ' ' and byte != '\t') or byte == 0x7f }
