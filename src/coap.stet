@@ -157,6 +157,8 @@ fn read_extended(edit input: cursor.Cursor, nibble: u8) -> Int {
 
 // The options may be in any order. Those with the same number keep theirs.
 pub fn encode(message: Message) -> List<u8> {
+  claim never panics
+
   Header { kind, code, id } = message.header
   var out: List<u8> = [u8((version << 6) + (Int(kind) << 4) + message.token.size), code]
   out.put_be16(id)

@@ -2,18 +2,45 @@
 import ./filter { Filter, meets }
 import ./link { Link }
 
+// Each block is cut from an answer that's worked out afresh, so this bounds a request's work. It
+// has to stay within 16 MiB, which is as far as blocks of 16 bytes can be numbered.
+const max_answer_size = 4 << 20
+
+pub data TooLarge {}
+
+pub TooLarge is Shown {
+  fn text(self) -> LogLine { "the links come to over {max_answer_size} bytes" }
+}
+
 // Each link is written once, when it's loaded, and not for every request.
 type Entry { link: Link, written: List<u8> }
 
 pub type Directory { entries: List<Entry> }
   claim every entry in @entries { entry.written == entry.link.written() }
+  claim size_with_commas(@entries) <= max_answer_size + 1
+
+// This counts a comma after every link, though the last one has none.
+spec fn size_with_commas(entries: [Entry]) -> Int { entries.sum(entry => entry.written.size + 1) }
 
 pub spec fn Directory.links(self) -> [Link] { @entries.map(entry => entry.link) }
 
-pub fn Directory.new(links: [Link]) -> Directory {
-  claim result.links() == links
+pub fn Directory.new(links: [Link]) -> Directory fails TooLarge {
+  claim never panics
+  claim if succeeds { result.links() == links }
 
-  Directory { entries: links.map(link => Entry { link, written: link.written() }) }
+  var entries = List<Entry>(), size = 0
+  for at, link in links {
+    invariant size == size_with_commas(entries) and 0 <= size <= max_answer_size + 1
+    invariant entries.map(entry => entry.link) == links[..at]
+    invariant every entry in entries { entry.written == entry.link.written() }
+
+    written = link.written()
+    if size + written.size > max_answer_size { fail TooLarge {} }
+    size += written.size + 1
+    entries.push(Entry { link, written })
+  }
+
+  Directory { entries }
 }
 
 // The written form of each link that meets every filter, in order.
@@ -26,11 +53,13 @@ spec fn matching(entries: [Entry], filters: [Filter]) -> [List<u8>] {
 // Returns the links that meet every filter, with commas between them.
 pub fn Directory.answer(self, filters: [Filter]) -> List<u8> {
   claim result == matching(@entries, filters).join(",")
+  claim result.size <= max_answer_size
 
   var out = List<u8>(), is_first = true
   for at, entry in @entries {
     invariant out == matching(@entries[..at], filters).join(",")
     invariant is_first == matching(@entries[..at], filters).is_empty()
+    invariant is_first or out.size < size_with_commas(@entries[..at])
 
     if not filters.all(filter => filter.accepts(entry.link)) { continue }
     if not is_first { out.push(',') }

@@ -11,6 +11,8 @@ const bare_value_bytes = ascii_set_where(c => c is '!'..='~' and c is not '"' | 
 const address_ends = ascii_set("><\r\n")
 
 pub fn parse(text: Str) -> List<Link> fails ParseError {
+  claim never panics
+
   var input = scan.new(text.trim_prefix("\u{feff}"), scan.Comments { line: "#" })
   var links = List<Link>(), base: Text? = none
   while input.skip_to_token() is not none {

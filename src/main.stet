@@ -6,7 +6,6 @@
 import cli
 import io
 import net
-import scan
 import serving
 import settings
 import tasks
@@ -17,10 +16,6 @@ import ./link_file
 
 // CoAP asks senders to stay within 1,152 bytes, and this is all that one Ethernet frame holds.
 const max_datagram_size = 1500
-
-// Each block is cut from an answer that's worked out afresh, so this bounds a request's work. It
-// has to stay within 16 MiB, which is as far as blocks of 16 bytes can be numbered.
-const max_answer_size = 4 << 20
 
 const reload_interval = 2s
 
@@ -39,19 +34,10 @@ data Options is cli.Cli {
 }
 
 fn load(file: Path) -> Frozen<Directory> {
-  links = link_file.parse(io.read_text(file)) catch scan.ParseError(e) {
+  text = io.read_text(file)
+  Frozen.of(Directory(link_file.parse(text))) catch e {
     fail settings.invalid("--links", "{file.display()}: {e}")
   }
-
-  directory = Directory(links)
-  if directory.answer([]).size > max_answer_size {
-    fail settings.invalid(
-      "--links",
-      "{file.display()}: the links come to over {max_answer_size} bytes",
-    )
-  }
-
-  Frozen.of(directory)
 }
 
 // If the new file is invalid, that's logged, and the last good one stays in use.
