@@ -41,6 +41,12 @@ pub fn reply_to(directory: Directory, datagram: [u8]) -> Message? {
         or not (request.has(:block2) or block.has_more))
   }
 
+  // A small device is never sent more of an answer than it made room for.
+  claim if result is some(reply) and reply.header.code == Code.content.number {
+    coap.decode(datagram) returns request
+      and reply.payload.size <= 16 << ((request.number(:block2) else 6) % 8)
+  }
+
   header = try coap.read_header(datagram)
   if not header.is_request() { return reject(header) }
   request = coap.decode(datagram) catch _ { return reject(header) }
@@ -70,6 +76,13 @@ fn reject(header: Header) -> Message? {
 }
 
 fn respond(directory: Directory, request: Message) -> Response fails Refusal {
+  // Only the first option is a tag. Saying so here keeps the proof of reply_to quick.
+  claim if succeeds {
+    result.options.size > 0
+      and result.options.filter(option => option.number == OptionName.etag.number)
+        == [result.options[0]]
+  }
+
   if refusal_of(request) is some(refusal) { fail refusal }
   position = position_of(request) else fail :bad_block_size
   answer = directory.answer(filters_of(request))

@@ -46,6 +46,13 @@ spec fn fits(value: [u8], pattern: Pattern) -> Bool {
 pub fn Filter.accepts(self, link: Link) -> Bool {
   claim result == meets(link, self)
 
+  // Nobody who asks for a light is sent a link just because some other attribute mentions one.
+  claim if result and @name != "href" and @pattern is :exact(wanted) | :prefix(wanted) {
+    any attribute in link.attributes {
+      attribute.name.bytes == @name and attribute.value.bytes().contains(wanted)
+    }
+  }
+
   if @name == "href" { return @pattern.matches(link.address) }
   link.attributes.any(attribute => @name == attribute.name.bytes and @pattern.finds(attribute))
 }
