@@ -29,10 +29,8 @@ pub fn Directory.new(links: [Link]) -> Directory fails TooLarge {
   claim if succeeds { result.links() == links }
 
   var entries = List<Entry>(), size = 0
-  for at, link in links {
+  for link in links {
     invariant size == size_with_commas(entries) and 0 <= size <= max_answer_size + 1
-    invariant entries.map(entry => entry.link) == links[..at]
-    invariant every entry in entries { entry.written == entry.link.written() }
 
     written = link.written()
     if size + written.size > max_answer_size { fail TooLarge {} }

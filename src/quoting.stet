@@ -13,9 +13,7 @@ pub fn quote(value: [u8]) -> List<u8> {
   claim result == quoted(value)
 
   var out: List<u8> = ['"']
-  for at, byte in value {
-    invariant out == ['"'] + escaped(value[..at])
-
+  for byte in value {
     if byte is '"' | '\\' { out.push('\\') }
     out.push(byte)
   }
@@ -42,12 +40,6 @@ pub fn unquote(text: [u8]) -> Unquoted? {
       }
     }
 
-    prove every original: List<u8> {
-      if text.starts_with(quoted(original)) { comes_next(text, at, original, value.size) }
-    } by {
-      if text.starts_with(quoted(original)) { next_byte(text, original, value.size) }
-    }
-
     if text[at] == '"' { return Unquoted { value, size: at + 1 } }
     if text[at] == '\\' { at += 1 }
     value.push(try text.get(at))
@@ -55,25 +47,4 @@ pub fn unquote(text: [u8]) -> Unquoted? {
   }
 
   none
-}
-
-// At `at`, the text has the value's byte at `index`, or the closing quote if there are no more.
-spec fn comes_next(text: [u8], at: Int, value: [u8], index: Int) -> Bool {
-  byte = value.get(index) else return text.get(at) == '"'
-  if byte == '"' or byte == '\\' {
-    text.get(at) == '\\' and text.get(at + 1) == byte
-  } else {
-    text.get(at) == byte
-  }
-}
-
-proof fn next_byte(text: [u8], value: [u8], index: Int) {
-  require text.starts_with(quoted(value)), 0 <= index <= value.size
-  claim comes_next(text, 1 + escaped(value[..index]).size, value, index)
-
-  if index < value.size {
-    prove value == value[..index] + [value[index]] + value[index + 1..]
-    prove escaped(value)
-      == escaped(value[..index]) + escaped([value[index]]) + escaped(value[index + 1..])
-  }
 }
