@@ -12,3 +12,15 @@
 4. Every address that I get is absolute, and points where the device's description meant it to.
 5. My reply depends only on my request and the links. It doesn't matter who I am, or what anyone asked before.
 6. No datagram and no bad edit of the links file stops a running server.
+
+## Other rules
+- The links may come to 4 MiB as they're sent, which is about 40,000 of them. A file with more is invalid.
+- A file is also invalid if it isn't UTF-8, or has a relative address with no `@base` before it, an address that needs percent-encoding, an attribute named `href`, or a line break or a control character other than a tab inside quotes.
+- A reload keeps the old links if the file is gone or has no bytes. To serve no links, leave a blank line in it.
+- Links are sent in the file's order, and duplicates are kept. Attribute names and hosts are sent in lower case, and an anchor is always quoted.
+- A filter's name ignores case, and its value doesn't. Only a `*` at the end is a wildcard. An attribute with no value counts as having an empty one, and if an attribute repeats, any of its values may match.
+- If no link matches, the reply is 2.05 with no payload.
+- 4.00 is the reply to a filter with no name, more than 32 filters, the reserved block size, or a block past the end. An empty part of a query is ignored.
+- Another path is 4.04, another method 4.05, an Accept other than link-format 4.06, a request for a proxy 5.05, and a critical option that isn't supported 4.02. An ETag or an Observe in a request is ignored.
+- A confirmable message that's a ping, a response or malformed gets a reset. A non-confirmable one of those, or one with an unsupported critical option, gets no reply. Nor does a datagram of over 1,500 bytes.
+- A non-confirmable request gets a non-confirmable reply with the same message id.
