@@ -2,7 +2,7 @@
 // whitespace between the parts of a link, and needn't have commas between links. A line
 // such as `@base <coap://lamp.local>` says what the addresses after it are relative to.
 import scan { ParseError, Scanner }
-import url
+import ./address { Base }
 import ./link { Attribute, Link, Value }
 import ./quoting
 
@@ -14,7 +14,7 @@ pub fn parse(text: Str) -> List<Link> fails ParseError {
   claim never panics
 
   var input = scan.new(text.trim_prefix("\u{feff}"), scan.Comments { line: "#" })
-  var links = List<Link>(), base: Text? = none
+  var links = List<Link>(), base: Base? = none
   while input.skip_to_token() is not none {
     if input.eat("@base") {
       base = read_base(edit input)
@@ -27,42 +27,19 @@ pub fn parse(text: Str) -> List<Link> fails ParseError {
   links
 }
 
-type AddressError = invalid | no_base
-
-// Returns the absolute address that `reference` stands for (RFC 3986, section 5.2).
-fn resolve(base: Text?, reference: [u8]) -> Text fails AddressError {
-  text = reference.utf8() else fail :invalid
-
-  // This comes first because url.resolve would guess what an invalid address was meant to be.
-  parts = url.parse(text) else fail :invalid
-  if parts.raw_scheme is not none { return url.resolve(text, text) else fail :invalid }
-  url.resolve(base else fail :no_base, text) else fail :invalid
-}
-
 // Resolves a reference that was read at the offset `start`.
-fn resolve_at(input: Scanner, start: Size, base: Text?, reference: [u8]) -> Text {
-  resolve(base, reference) catch e {
-    fail input.error_at(start, match e {
-      :invalid => "this isn't a valid address"
-      :no_base => "a relative address needs an @base before it"
-    })
-  }
+fn resolve_at(input: Scanner, start: Size, base: Base?, reference: [u8]) -> Text {
+  address.resolve(base, reference) catch problem { fail input.error_at(start, problem.message) }
 }
 
-fn read_base(edit input: Scanner) -> Text {
+fn read_base(edit input: Scanner) -> Base {
   input.expect_token("<")
   start = input.offset()
-  base = read_to_bracket(edit input)
-  if url.parse(base) is some(parts)
-      and parts.raw_scheme is not none
-      and parts.normalized_host() is not none {
-    return base
-  }
-
-  fail input.error_at(start, "a base needs a scheme and a host, as in <coap://lamp.local>")
+  text = read_to_bracket(edit input)
+  Base(text) catch problem { fail input.error_at(start, problem.message) }
 }
 
-fn read_link(edit input: Scanner, base: Text?) -> Link {
+fn read_link(edit input: Scanner, base: Base?) -> Link {
   input.expect_token("<")
   start = input.offset()
   reference = read_to_bracket(edit input)
@@ -77,7 +54,7 @@ fn read_to_bracket(edit input: Scanner) -> Text {
   reference
 }
 
-fn read_attribute(edit input: Scanner, base: Text?) -> Attribute {
+fn read_attribute(edit input: Scanner, base: Base?) -> Attribute {
   _ = input.skip_to_token()
   start = input.offset()
   name = input.eat_while(name_bytes).lower_ascii()

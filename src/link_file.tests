@@ -86,6 +86,13 @@ test error_in {
   "<coap://a/1>;rt=\"x\n<coap://a/2>;rt=y\"" => "1:17 a quoted value can't hold a line break or a control character"
 }
 
+test "a link, an anchor or a base that needs percent-encoding is invalid" {
+  bad = each("coap://h/\{x}", "coap://h/a|b", "coap://h/a?%b", "coap://h/[x]", "coap://h/a#b#c")
+  expect error_in("<{bad}>") == "1:2 this isn't a valid address"
+  expect error_in("<a:>;anchor=\"{bad}\"") == "1:6 this isn't a valid address"
+  expect error_in("@base <{bad}>") == "1:8 this isn't a valid address"
+}
+
 // Titles are made of the pieces that could confuse a parser.
 table Piece | text: Str {
   comma     | ","
