@@ -13,8 +13,11 @@ pub table Problem | message: Str {
 
 // What the addresses of one device are relative to.
 pub type Base { pub readonly text: Text }
+  claim is_valid(@text) and @text.url_scheme() is not none and url.has_host(@text)
 
 pub fn Base.new(text: Str) -> Base fails Problem {
+  claim if succeeds { result.text == text }
+
   parts = parse(text) else fail :invalid
   if parts.raw_scheme is none or parts.normalized_host() is none { fail :not_a_base }
   Base { text }
@@ -22,6 +25,22 @@ pub fn Base.new(text: Str) -> Base fails Problem {
 
 // Returns the absolute address that `reference` stands for (section 5.2).
 pub fn resolve(base: Base?, reference: [u8]) -> Text fails Problem {
+  claim succeeds
+    == (is_utf8(reference)
+      and is_valid(reference)
+      and url.can_resolve(against(base, reference), reference))
+  claim if succeeds {
+    result == url.resolve_spec(against(base, reference), reference)
+  }
+
+  // Nobody is sent an address that they'd have to resolve, or that could end its link early.
+  claim if succeeds { is_absolute(result) }
+
+  // A path never leads to another device, however many `..` it has.
+  claim if succeeds and url.is_same_site_reference(reference) {
+    base is some(device) and url.has_same_origin(result, device.text)
+  }
+
   text = reference.utf8() else fail :invalid
 
   // This comes first because url.resolve would guess what an invalid address was meant to be.
@@ -33,14 +52,18 @@ pub fn resolve(base: Base?, reference: [u8]) -> Text fails Problem {
 // After the host, url.parse accepts some bytes that browsers leave unencoded, such as `{` and `|`.
 // A small device's parser needn't, so this refuses them.
 fn parse(text: Str) -> url.Parts? {
+  claim (result is not none) == is_valid(text)
+
   parts = try url.parse(text)
-  is_valid = is_encoded(parts.path)
+  is_strict = is_encoded(parts.path)
     and is_encoded(parts.query else "")
     and is_encoded(parts.fragment else "")
-  if is_valid { parts } else { none }
+  if is_strict { parts } else { none }
 }
 
 fn is_encoded(part: [u8]) -> Bool {
+  claim result == needs_no_encoding(part)
+
   for at, byte in part {
     if not plain_bytes.has(byte) and not begins_with_escape(part[at..]) { return false }
   }
@@ -51,3 +74,38 @@ fn is_encoded(part: [u8]) -> Bool {
 fn begins_with_escape(bytes: [u8]) -> Bool {
   bytes is ['%', high, low, ..] and high.to_digit(16) is not none and low.to_digit(16) is not none
 }
+
+// ## What the claims mean
+
+// It has a scheme, and no space, quote, backslash or angle bracket.
+pub spec fn is_absolute(address: [u8]) -> Bool {
+  address.url_scheme() is not none and url.is_url_text(address)
+}
+
+// A reference with a scheme needs no base.
+spec fn against(base: Base?, reference: [u8]) -> [u8] {
+  if reference.url_scheme() is none and base is some(device) {
+    device.text.bytes
+  } else {
+    reference
+  }
+}
+
+spec fn is_valid(reference: [u8]) -> Bool {
+  url.is_reference(reference)
+    and needs_no_encoding(reference.url_path())
+    and needs_no_encoding(reference.url_query() else [])
+    and needs_no_encoding(reference.url_fragment() else [])
+}
+
+// This lists what's left out, where the code lists what's allowed.
+spec fn needs_no_encoding(part: [u8]) -> Bool {
+  every at in 0..part.size {
+    '!' <= part[at] <= '~'
+      and part[at] is not '"' | '#' | '<' | '>' | '[' | '\\' | ']' | '^' | '`' | '{' | '|' | '}'
+      and (part[at] != '%'
+        or (at + 2 < part.size and is_hex(part[at + 1]) and is_hex(part[at + 2])))
+  }
+}
+
+spec fn is_hex(byte: u8) -> Bool { byte is '0'..='9' | 'a'..='f' | 'A'..='F' }

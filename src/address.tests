@@ -36,3 +36,77 @@ test "brackets may only surround a host" {
   expect resolved("coap://h", "//[::1]:1/a") == "coap://[::1]:1/a"
   expect resolved("coap://h", each("//[::1]/[a]", "//h?a[]=1", "//[a]@h", "//h[a]")) is none
 }
+
+// ## A plain model of section 5.2, which shares nothing with url
+
+data Reference { host: Text? = none, path: Text, query: Text? = none, fragment: Text? = none }
+
+fn part(mark: Str, value: Text?) -> Text {
+  if value is some(text) { "{mark}{text}" } else { "" }
+}
+
+fn Reference.text(self) -> Text {
+  part("//", @host) + @path + part("?", @query) + part("#", @fragment)
+}
+
+fn without_dots(path: Str) -> Text {
+  segments = path.split('/').list()
+  var kept = List<Text>()
+  for at, segment in segments[1..] {
+    if segment == ".." { _ = kept.pop() }
+    if segment is not "." | ".." {
+      kept.push("/{segment}")
+    } else if at == segments.size - 2 {
+      kept.push("/")
+    }
+  }
+
+  kept.join("")
+}
+
+fn target(base: Reference, reference: Reference) -> Reference {
+  if reference.host is not none {
+    return Reference { ..reference, path: without_dots(reference.path) }
+  }
+
+  if reference.path.is_empty() {
+    return Reference {
+      ..base,
+      query: reference.query else base.query,
+      fragment: reference.fragment,
+    }
+  }
+
+  folder = if reference.path.starts_with("/") { "" } else { "{base.path.cut_last('/').0}/" }
+  Reference { ..reference, host: base.host, path: without_dots(folder + reference.path) }
+}
+
+// Every path that has up to `depth` segments, each after a slash.
+fn paths(depth: Int) -> List<Text> {
+  if depth == 0 { return [""] }
+  var all: List<Text> = [""]
+  for segment in ["a", "b;c,d", ".", "..", "..a", ""] {
+    for rest in paths(depth - 1) { all.push("/{segment}{rest}") }
+  }
+
+  all
+}
+
+test "every short path resolves as the model says" {
+  base_path = each(paths(2))
+  base = Reference { host: "lamp:1", path: base_path, query: "old", fragment: "top" }
+  for path in paths(3) {
+    var references: List<Reference> = [Reference { host: "bulb", path }]
+    for form in [path[..], path.trim_prefix("/")] {
+      // Two slashes would begin a host.
+      if form.starts_with("//") { continue }
+      references.push(Reference { path: form })
+      references.push(Reference { path: form, query: "x/../y", fragment: "/./z" })
+    }
+
+    for reference in references {
+      expect (reference.text(), resolved("coap:{base.text()}", reference.text()))
+        == (reference.text(), some("coap:{target(base, reference).text()}"))
+    }
+  }
+}
