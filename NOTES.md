@@ -15,6 +15,7 @@
 
 ## Other rules
 - The links may come to 4 MiB as they're sent, which is about 40,000 of them. A file with more is invalid.
+- So that a bad edit can't use up the server's memory or time, the file may have 32 MiB, and its bases may come to 256 MiB when each is counted once for every address and anchor under it.
 - A file is also invalid if it isn't UTF-8, or has a relative address with no `@base` before it, an address that needs percent-encoding, an attribute named `href`, or a line break or a control character other than a tab inside quotes.
 - A reload keeps the old links if the file is gone or has no bytes. To serve no links, leave a blank line in it.
 - Links are sent in the file's order, and duplicates are kept. Attribute names and hosts are sent in lower case, and an anchor is always quoted.

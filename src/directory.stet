@@ -4,7 +4,7 @@ import ./link { Link }
 
 // Each block is cut from an answer that's worked out afresh, so this bounds a request's work. It
 // has to stay within 16 MiB, which is as far as blocks of 16 bytes can be numbered.
-const max_answer_size = 4 << 20
+pub const max_answer_size = 4 << 20
 
 pub data TooLarge {}
 
@@ -24,12 +24,12 @@ spec fn size_with_commas(entries: [Entry]) -> Int { entries.sum(entry => entry.w
 
 pub spec fn Directory.links(self) -> [Link] { @entries.map(entry => entry.link) }
 
-pub fn Directory.new(links: [Link]) -> Directory fails TooLarge {
+pub fn Directory.new(take links: List<Link>) -> Directory fails TooLarge {
   claim never panics
-  claim if succeeds { result.links() == links }
+  claim if succeeds { result.links() == old links }
 
   var entries = List<Entry>(), size = 0
-  for link in links {
+  for link in take links {
     invariant size == size_with_commas(entries) and 0 <= size <= max_answer_size + 1
 
     written = link.written()

@@ -17,16 +17,16 @@ pub fn Value.bytes(self) -> [u8] {
   }
 }
 
+pub fn Attribute.written(self) -> List<u8> {
+  match @value {
+    :flag => concat([";", @name])
+    :bare(bytes) => concat([";", @name, "=", bytes])
+    :quoted(bytes) => concat([";", @name, "=", quoting.quote(bytes)])
+  }
+}
+
 pub fn Link.written(self) -> List<u8> {
   var out = concat(["<", @address, ">"])
-  for attribute in @attributes {
-    out.extend(";{attribute.name}")
-    match attribute.value {
-      :flag => {}
-      :bare(bytes) => out.extend(concat(["=", bytes]))
-      :quoted(bytes) => out.extend(concat(["=", quoting.quote(bytes)]))
-    }
-  }
-
+  for attribute in @attributes { out.extend(attribute.written()) }
   out
 }

@@ -3,6 +3,8 @@
 // such as `@base <coap://lamp.local>` says what the addresses after it are relative to.
 import scan { ParseError, Scanner }
 import ./address { Base }
+import ./budget { Budget, TooMuchResolving }
+import ./directory { TooLarge }
 import ./link { Attribute, Link, Value }
 import ./quoting
 
@@ -10,16 +12,16 @@ const name_bytes = ascii_set_where(c => c.is_letter() or c.is_digit() or "!#$&+-
 const bare_value_bytes = ascii_set_where(c => c is '!'..='~' and c is not '"' | ',' | ';' | '\\')
 const address_ends = ascii_set("><\r\n")
 
-pub fn parse(text: Str) -> List<Link> fails ParseError {
+pub fn parse(text: Str) -> List<Link> fails ParseError | TooLarge | TooMuchResolving {
   claim never panics
 
   var input = scan.new(text.trim_prefix("\u{feff}"), scan.Comments { line: "#" })
-  var links = List<Link>(), base: Base? = none
+  var links = List<Link>(), base: Base? = none, budget = Budget()
   while input.skip_to_token() is not none {
     if input.eat("@base") {
       base = read_base(edit input)
     } else {
-      links.push(read_link(edit input, base))
+      links.push(read_link(edit input, base, edit budget))
       _ = input.eat_token(",")
     }
   }
@@ -28,7 +30,14 @@ pub fn parse(text: Str) -> List<Link> fails ParseError {
 }
 
 // Resolves a reference that was read at the offset `start`.
-fn resolve_at(input: Scanner, start: Size, base: Base?, reference: [u8]) -> Text {
+fn resolve_at(
+  input: Scanner,
+  start: Size,
+  base: Base?,
+  reference: [u8],
+  edit budget: Budget,
+) -> Text {
+  if base is some(device) { budget.spend_on_base(device.text.size) }
   address.resolve(base, reference) catch problem { fail input.error_at(start, problem.message) }
 }
 
@@ -39,12 +48,20 @@ fn read_base(edit input: Scanner) -> Base {
   Base(text) catch problem { fail input.error_at(start, problem.message) }
 }
 
-fn read_link(edit input: Scanner, base: Base?) -> Link {
+fn read_link(edit input: Scanner, base: Base?, edit budget: Budget) -> Link {
   input.expect_token("<")
   start = input.offset()
   reference = read_to_bracket(edit input)
-  var link = Link { address: resolve_at(input, start, base, reference) }
-  while input.eat_token(";") { link.attributes.push(read_attribute(edit input, base)) }
+  var link = Link { address: resolve_at(input, start, base, reference, edit budget) }
+  budget.spend_on_link(link.address.size + "<>,".size)
+
+  // One link can be too large by itself, so each attribute is paid for before it's kept.
+  while input.eat_token(";") {
+    attribute = read_attribute(edit input, base, edit budget)
+    budget.spend_on_link(attribute.written().size)
+    link.attributes.push(attribute)
+  }
+
   link
 }
 
@@ -54,7 +71,7 @@ fn read_to_bracket(edit input: Scanner) -> Text {
   reference
 }
 
-fn read_attribute(edit input: Scanner, base: Base?) -> Attribute {
+fn read_attribute(edit input: Scanner, base: Base?, edit budget: Budget) -> Attribute {
   _ = input.skip_to_token()
   start = input.offset()
   name = input.eat_while(name_bytes).lower_ascii()
@@ -70,7 +87,8 @@ fn read_attribute(edit input: Scanner, base: Base?) -> Attribute {
 
   // An anchor is an address too: that of the resource which the link is from.
   if value is :flag { fail input.error("expected a value") }
-  Attribute { name, value: :quoted(resolve_at(input, start, base, value.bytes()).into_bytes()) }
+  anchor = resolve_at(input, start, base, value.bytes(), edit budget)
+  Attribute { name, value: :quoted(anchor.into_bytes()) }
 }
 
 fn read_value(edit input: Scanner) -> Value {

@@ -2,7 +2,7 @@
 fn links_in(text: Str) -> List<Text> { parse(text).map(link => link.written().utf8_lossy()) }
 
 fn error_in(text: Str) -> Text {
-  _ = parse(text) catch e { return "{e.line}:{e.column} {e.message}" }
+  _ = parse(text) catch ParseError(e) { return "{e.line}:{e.column} {e.message}" }
   "no error"
 }
 
@@ -91,6 +91,27 @@ test "a link, an anchor or a base that needs percent-encoding is invalid" {
   expect error_in("<{bad}>") == "1:2 this isn't a valid address"
   expect error_in("<a:>;anchor=\"{bad}\"") == "1:6 this isn't a valid address"
   expect error_in("@base <{bad}>") == "1:8 this isn't a valid address"
+}
+
+test "the links may come to 4 MiB as they're sent, and reading stops there" {
+  // The first link is sent as <coap://h/a>;anchor="coap://h/b";t="\\", and a comma follows it.
+  first = `@base <coap://h> <a>; anchor=b; t="\\" # a comment`
+  room = (4 << 20) - 40 - "<a:>;t=".size
+  expect parse("{first}\n<a:>;t={"x".repeat(room)}").size == 2
+  expect parse("{first}\n<a:>;t={"x".repeat(room + 1)}; !broken=") fails TooLarge {}
+}
+
+test "a long base can't be multiplied by links or by anchors" {
+  part = each("<x>", ";anchor=x")
+  text = "@base <coap://h/{"a".repeat(20_000)}/> <x>{part.repeat(300)} broken"
+  expect parse(text) fails TooLarge {}
+}
+
+test "a long base can't be gone through without end, even for short addresses" {
+  base = "@base <a://h/{"a".repeat((1 << 20) - 6)}>"
+  expect parse("{base}{"<b:>".repeat(256)}").size == 256
+  expect parse("{base}{"<b:>".repeat(257)}") fails TooMuchResolving {}
+  expect parse("{base}<b:>{";anchor=b:".repeat(256)}") fails TooMuchResolving {}
 }
 
 // Titles are made of the pieces that could confuse a parser.

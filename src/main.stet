@@ -17,6 +17,9 @@ import ./link_file
 // CoAP asks senders to stay within 1,152 bytes, and this is all that one Ethernet frame holds.
 const max_datagram_size = 1500
 
+// This leaves room for comments and bases beside 4 MiB of links.
+const max_file_size = 32 << 20
+
 const reload_interval = 2s
 
 // A request takes the directory once, so a reload can't change it partway through a reply.
@@ -34,7 +37,7 @@ data Options is cli.Cli {
 }
 
 fn load(file: Path) -> Frozen<Directory> {
-  text = io.read_text(file)
+  text = io.read_text(file, max_file_size)
   Frozen.of(Directory(link_file.parse(text))) catch e {
     fail settings.invalid("--links", "{file.display()}: {e}")
   }

@@ -1,15 +1,20 @@
 #!/usr/bin/env python3
 # Tries the built server over real UDP, with a client that shares no code with it: random queries
-# against a plain model, a flood of damaged datagrams, a reload, and the largest file allowed.
+# against a plain model, a flood of damaged datagrams, a reload, the largest file allowed, and what
+# a file that's refused can cost.
 import contextlib
 import os
+import pathlib
 import random
+import signal
 import socket
 import subprocess
+import sys
 import time
 
 COMMAND = [os.environ["PROGRAM"], "--listen", "127.0.0.1:0", "--links", "home.links"]
 MAX_ANSWER_SIZE = 4 << 20
+MAX_FILE_SIZE = 32 << 20
 ETAG, URI_PATH, URI_QUERY, BLOCK2, SIZE2 = 4, 11, 15, 23, 28
 rng = random.Random(1)
 
@@ -21,18 +26,24 @@ def save(text):
 
 
 @contextlib.contextmanager
-def server(text):
+def server_and_process(text, stderr=None):
     save(text)
-    process = subprocess.Popen(COMMAND, stdout=subprocess.PIPE)
+    process = subprocess.Popen(COMMAND, stdout=subprocess.PIPE, stderr=stderr)
     try:
         with socket.socket(socket.AF_INET, socket.SOCK_DGRAM) as client:
             client.connect(("127.0.0.1", int(process.stdout.readline().split(b":")[-1])))
             client.settimeout(2)
-            yield client
+            yield client, process
         process.terminate()
         assert process.wait(10) == 0
     finally:
         process.kill()
+
+
+@contextlib.contextmanager
+def server(text):
+    with server_and_process(text) as (client, _):
+        yield client
 
 
 def request(queries, number, exponent):
@@ -154,6 +165,44 @@ def check_largest_file():
     assert refused.returncode == 2 and b"over 4194304 bytes" in refused.stderr, refused
 
 
+def peak_megabytes(process):
+    with open(f"/proc/{process.pid}/status") as status:
+        return next(int(line.split()[1]) for line in status if line.startswith("VmHWM")) >> 10
+
+
+def check_refused_reload(text, reason, max_megabytes):
+    with open("log", "wb") as log, server_and_process("<coap://old/>", log) as (client, process):
+        assert get_all(client, [], 0) == "<coap://old/>"
+        save(text)
+        deadline = time.monotonic() + 30
+        process.send_signal(signal.SIGHUP)
+        while reason not in pathlib.Path("log").read_text():
+            assert time.monotonic() < deadline, f"never logged: {reason}"
+            time.sleep(0.05)
+        assert get_all(client, [], 0) == "<coap://old/>"
+        if sys.platform == "linux":
+            assert peak_megabytes(process) <= max_megabytes, (text[-20:], peak_megabytes(process))
+
+
+def check_cost_of_bad_files():
+    too_large, long_base = "over 4194304 bytes", f"@base <coap://h/{'a' * 20_000}/>"
+    check_refused_reload(long_base + "<x>" * 50_000, too_large, 40)
+    check_refused_reload(long_base + "<x>" + ";anchor=x" * 50_000, too_large, 40)
+
+    # These have the most links and the most attributes for their size.
+    check_refused_reload("<a:>" * (MAX_FILE_SIZE // 4), too_large, 150)
+    check_refused_reload("<a:>" + ";a" * (MAX_FILE_SIZE // 2 - 2), too_large, 300)
+
+    # These links would fit, but resolving them all would take half an hour.
+    slow = f"@base <a://h/{'./' * 1_000_000}>" + "<x>" * 400_000
+    check_refused_reload(slow, "counted once for each address", 60)
+
+    with server("<coap://a/>".ljust(MAX_FILE_SIZE)) as client:
+        assert get_all(client, [], 0) == "<coap://a/>"
+    check_refused_reload("<coap://a/>".ljust(MAX_FILE_SIZE + 1), "large", 60)
+
+
 check_against_model()
 check_flood_and_reload()
 check_largest_file()
+check_cost_of_bad_files()
