@@ -66,6 +66,37 @@ test "anything else that isn't a request gets no reply" {
   })
 }
 
+test "a request of 1,500 bytes gets a reply, and a longer one gets none" {
+  with_server(() => {
+    // A GET's payload is ignored, so these would still be valid if they were cut short.
+    head = concat([[0x40, 0x01, 0, 1], core_path, [0xff]])
+    for size in [1501, 9000] {
+      expect send("phone", concat([head, "x".repeat(size - head.size)])).is_empty()
+    }
+
+    expect send("phone", concat([head, "x".repeat(1500 - head.size)])).ends_with(lamp_answer)
+  })
+}
+
+test "a reply doesn't depend on who asks, or on what was asked before" {
+  // These all have the same id and token, so a server that remembered one would mix them up.
+  head = concat([[0x41, 0x01, 0, 1, 0xaa], core_path])
+  requests = [
+    head,
+    concat([head, [0x48], "rt=light", [0x80]]),
+    concat([head, [0x48], "rt=other", [0x80]]),
+    concat([head, [0xc1, 0x10]]),
+    concat([head, [0xff]]),
+  ]
+
+  with_server(() => {
+    udp_connect_to("tablet", scenarios.port)
+    forward = requests.map(request => send("phone", request))
+    expect Set.of(forward).size == requests.size
+    expect requests.reversed().map(request => send("tablet", request)) == forward.reversed()
+  })
+}
+
 test "the server doesn't start with a file that's missing or invalid" {
   scenarios.run(main, autostart: false, files: [("bad.links", "# lamp\n</on>")], () => {
     bad = run_command("--listen 127.0.0.1:8090 --links bad.links")

@@ -1,7 +1,7 @@
 #!/usr/bin/env python3
 # Tries the built server over real UDP, with a client that shares no code with it: random queries
-# against a plain model, a flood of damaged datagrams, a reload, the largest file allowed, and what
-# a file that's refused can cost.
+# against a plain model, a flood of damaged datagrams, a reload, the largest datagram and file,
+# and what a file that's refused can cost.
 import contextlib
 import os
 import pathlib
@@ -143,6 +143,17 @@ def check_flood_and_reload():
             time.sleep(0.1)
 
 
+def check_largest_datagram():
+    with server("<coap://a/>") as client:
+        # If the longer one were answered, its reply would come first.
+        too_long, longest = [(request([], 0, 0) + b"\xff").ljust(size) for size in [1501, 1500]]
+        client.settimeout(30)
+        client.send(too_long)
+        client.send(longest)
+        reply = client.recv(2048)
+        assert reply[2:8] == longest[2:8] and reply.endswith(b"\xff<coap://a/>"), reply
+
+
 def check_largest_file():
     links = [f'<coap://d{i}/temp>;rt="temperature";title="Room {i}, {"x" * 35}"' for i in range(42_000)]
     text = ",".join(links)
@@ -204,5 +215,6 @@ def check_cost_of_bad_files():
 
 check_against_model()
 check_flood_and_reload()
+check_largest_datagram()
 check_largest_file()
 check_cost_of_bad_files()
