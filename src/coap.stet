@@ -1,5 +1,6 @@
 // CoAP's messages, and how they're laid out in a datagram (RFC 7252, section 3).
 import cursor
+import ./wire
 
 const version = 1
 const max_token_size = 8
@@ -158,28 +159,46 @@ fn read_extended(edit input: cursor.Cursor, nibble: u8) -> Int {
 // The options may be in any order. Those with the same number keep theirs.
 pub fn encode(message: Message) -> List<u8> {
   claim never panics
+  claim if wire.in_order(0, message.options) { wire.is_datagram_of(result, message) }
 
   Header { kind, code, id } = message.header
   var out: List<u8> = [u8((version << 6) + (Int(kind) << 4) + message.token.size), code]
   out.put_be16(id)
   out.extend(message.token)
 
-  var previous = 0
-  for option in message.options.sorted_by(option => option.number) {
-    delta = Int(option.number) - previous
-    out.push((nibble_for(delta) << 4) | nibble_for(option.value.size))
-    put_extension(edit out, delta)
-    put_extension(edit out, option.value.size)
-    out.extend(option.value)
-    previous = Int(option.number)
-  }
-
+  put_options(edit out, message.options.sorted_by(option => option.number))
   if not message.payload.is_empty() {
     out.push(payload_marker)
     out.extend(message.payload)
   }
 
   out
+}
+
+fn put_options(edit out: List<u8>, options: [Option]) {
+  proved require wire.in_order(0, options)
+  claim out == old out + wire.options_bytes(0, options)
+
+  var previous = u16(0)
+  for at, option in options {
+    invariant previous == if at == 0 { 0 } else { options[at - 1].number }
+    invariant out + wire.options_bytes(previous, options[at..])
+      == old out + wire.options_bytes(0, options)
+
+    put_option(edit out, previous, option)
+    previous = option.number
+  }
+}
+
+fn put_option(edit out: List<u8>, previous: u16, option: Option) {
+  require previous <= option.number
+  claim out == old out + wire.option_bytes(previous, option)
+
+  delta = Int(option.number - previous)
+  out.push((nibble_for(delta) << 4) | nibble_for(option.value.size))
+  put_extension(edit out, delta)
+  put_extension(edit out, option.value.size)
+  out.extend(option.value)
 }
 
 fn nibble_for(number: Size) -> u8 {
