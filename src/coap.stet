@@ -111,6 +111,12 @@ pub fn read_header(datagram: [u8]) -> Header? {
 }
 
 pub fn decode(datagram: [u8]) -> Message fails Malformed {
+  // It accepts the bytes of every message, and nothing else.
+  claim if succeeds { wire.is_datagram_of(datagram, result) }
+  claim every message: Message {
+    if wire.is_datagram_of(datagram, message) { succeeds and result == message }
+  }
+
   header = read_header(datagram) else fail Malformed {}
   token_size = Int(datagram[0] & 0xf)
   if token_size > max_token_size { fail Malformed {} }
@@ -135,19 +141,72 @@ pub fn decode(datagram: [u8]) -> Message fails Malformed {
 
 // Stops at the payload's marker, or at the end.
 fn read_options(edit input: cursor.Cursor) -> List<Option> {
-  var options = List<Option>(), number = u16(0)
+  claim if succeeds {
+    wire.in_order(0, result)
+      and old input.rest == wire.options_bytes(0, result) + input.rest
+      and (input.rest.is_empty() or input.rest[0] == 0xff)
+  }
+
+  claim every message: Message {
+    if wire.is_body_of(old input.rest, message) {
+      succeeds and result == message.options and input.rest == wire.payload_bytes(message.payload)
+    }
+  }
+
+  var options = List<Option>(), previous = u16(0)
   while input.rest.first() is some(first) and first != payload_marker {
-    _ = input.u8()
-    delta = read_extended(edit input, first >> 4)
-    size = read_extended(edit input, first & 0xf)
-    number = u16.of(Int(number) + delta) else fail Malformed {}
-    options.push(Option { number, value: input.bytes(size) })
+    invariant previous == wire.last_number(0, options) and wire.in_order(0, options)
+    invariant old input.rest == wire.options_bytes(0, options) + input.rest
+    invariant every message: Message {
+      if wire.is_body_of(old input.rest, message) {
+        message.options.starts_with(options)
+          and input.rest
+            == wire.options_bytes(previous, message.options[options.size..])
+              + wire.payload_bytes(message.payload)
+      }
+    }
+
+    option = read_option(edit input, previous)
+    proof wire.one_more_option(0, options, option)
+    previous = option.number
+    options.push(option)
   }
 
   options
 }
 
+fn read_option(edit input: cursor.Cursor, previous: u16) -> Option {
+  claim if succeeds {
+    previous <= result.number and old input.rest == wire.option_bytes(previous, result) + input.rest
+  }
+
+  claim every option: Option {
+    if previous <= option.number
+        and (old input.rest).starts_with(wire.option_bytes(previous, option)) {
+      succeeds and result == option
+    }
+  }
+
+  first = input.u8()
+  delta = read_extended(edit input, first >> 4)
+  size = read_extended(edit input, first & 0xf)
+  number = u16.of(Int(previous) + delta) else fail Malformed {}
+  Option { number, value: input.bytes(size) }
+}
+
 fn read_extended(edit input: cursor.Cursor, nibble: u8) -> Int {
+  claim if succeeds {
+    0 <= result <= 269 + 0xffff
+      and nibble == wire.nibble(result)
+      and old input.rest == wire.extension(result) + input.rest
+  }
+
+  claim every number in 0..=269 + 0xffff {
+    if nibble == wire.nibble(number) and (old input.rest).starts_with(wire.extension(number)) {
+      succeeds and result == number
+    }
+  }
+
   if nibble < one_more_byte { return Int(nibble) }
   if nibble == one_more_byte { return one_byte_base + Int(input.u8()) }
   if nibble == two_more_bytes { return two_byte_base + Int(input.be16()) }

@@ -2,14 +2,15 @@
 // constant or helper with the code in coap.stet.
 import ./coap { Header, Message, Option }
 
-// A message only has bytes if its options are in order.
 pub spec fn is_datagram_of(datagram: [u8], message: Message) -> Bool {
+  start = header_bytes(message.header, message.token.size) + message.token
+  datagram.starts_with(start) and is_body_of(datagram[start.size..], message)
+}
+
+// The body is what follows the token. A message only has one if its options are in order.
+pub spec fn is_body_of(body: [u8], message: Message) -> Bool {
   in_order(0, message.options)
-    and datagram
-      == header_bytes(message.header, message.token.size)
-        + message.token
-        + options_bytes(0, message.options)
-        + payload_bytes(message.payload)
+    and body == options_bytes(0, message.options) + payload_bytes(message.payload)
 }
 
 pub spec fn header_bytes(header: Header, token_size: Int) -> [u8] {
@@ -57,3 +58,16 @@ pub spec fn extension(number: Int) -> [u8] {
 }
 
 spec fn byte(number: Int) -> u8 { u8(number.floor_mod(256)) }
+
+// ## For proofs
+
+pub spec fn last_number(previous: Int, options: [Option]) -> Int {
+  if options.last() is some(last) { last.number } else { previous }
+}
+
+pub proof fn one_more_option(previous: Int, options: [Option], option: Option) {
+  claim options_bytes(previous, options + [option])
+    == options_bytes(previous, options) + option_bytes(last_number(previous, options), option)
+
+  if options.first() is some(first) { one_more_option(first.number, options[1..], option) }
+}
