@@ -1,5 +1,6 @@
 // CoAP's messages, and how they're laid out in a datagram (RFC 7252, section 3).
 import cursor
+import ./protocol
 import ./wire
 
 const version = 1
@@ -64,6 +65,8 @@ pub fn Header.is_request(self) -> Bool {
 
 // Returns the value of each option that has this name, in order.
 pub fn Message.values(self, name: OptionName) -> List<OptionValue> {
+  claim result == wire.values(self, name.number)
+
   @options.filter(option => option.number == name.number).map(option => option.value)
 }
 
@@ -73,16 +76,28 @@ pub fn Message.has(self, name: OptionName) -> Bool {
 
 // Returns none if the option is missing, or is too long to be a number.
 pub fn Message.number(self, name: OptionName) -> u32? {
+  claim if result is some(number) { wire.number_in(self, name.number) == Int(number) }
+  claim if every option in @options { option.number != name.number or option.value.size <= 4 } {
+    (result is none) == (wire.number_in(self, name.number) is none)
+  }
+
   option = try @options.first_where(option => option.number == name.number)
   if option.value.size > 4 { return none }
   var number = u32(0)
-  for byte in option.value { number = (number <<% 8) | u32(byte) }
+  for at, byte in option.value {
+    invariant number == big_endian(option.value[..at]) and number < 1 << (8 * at)
+
+    number = (number <<% 8) | u32(byte)
+  }
+
   number
 }
 
 // An option with an odd number is critical, and a message can't be acted on without understanding
 // it. One that has the wrong size, or repeats when it mustn't, isn't understood (section 5.4).
 pub fn Message.has_bad_option(self) -> Bool {
+  claim result == not protocol.has_supported_options(self)
+
   @options.any(option => option.number % 2 == 1 and not @understands(option))
 }
 
@@ -94,6 +109,9 @@ fn Message.understands(self, option: Option) -> Bool {
 
 // A number is written in as few bytes as it needs, so 0 takes none.
 pub fn number_option(name: OptionName, number: u32) -> Option {
+  claim result.number == name.number and big_endian(result.value) == number
+  claim result.value.size <= 4 and result.value.first() != 0
+
   bytes = number.be_bytes()
   first = bytes.find_where(byte => byte != 0) else bytes.size
   Option { number: name.number, value: bytes[first..] }

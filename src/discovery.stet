@@ -3,6 +3,7 @@ import ./blocks { Position }
 import ./coap { Code, Header, Message, Option, OptionName }
 import ./directory { Directory }
 import ./filter { Filter }
+import ./protocol
 
 const link_format = 40  // the number of application/link-format
 
@@ -103,18 +104,34 @@ fn respond(directory: Directory, request: Message) -> Response fails Refusal {
 }
 
 fn filters_of(request: Message) -> List<Filter> fails Refusal {
+  claim succeeds == protocol.has_valid_query(request)
+  claim if succeeds { protocol.are_filters_of(result, request) }
+
   // An address that ends in `?` has one empty part, which asks for nothing.
   queries = request.values(:uri_query).filter(query => not query.is_empty())
+  prove queries == protocol.queries(request)
   if queries.size > max_filters { fail :too_many_filters }
   queries.map(query => filter.parse(query) else fail Refusal.nameless_filter)
 }
 
 fn position_of(request: Message) -> Position? {
+  claim if protocol.has_supported_options(request) {
+    asked = protocol.asked_block(request)
+    (result is none) == (asked % 8 == 7)
+      and if result is some(position) {
+        position.number == asked / 16 and Int(position.size) == asked % 8
+      } else {
+        true
+      }
+  }
+
   Position.from_option(request.number(:block2) else return Position {})
 }
 
 // Returns none if the request is a GET of the links, in a form that this server can answer.
 fn refusal_of(request: Message) -> Refusal? {
+  claim (result is none) == protocol.asks_for_links(request)
+
   if request.has_bad_option() { return :bad_option }
   if request.has(:proxy_uri) or request.has(:proxy_scheme) { return :proxy_request }
   if request.values(:uri_path) != [".well-known", "core"] { return :wrong_path }

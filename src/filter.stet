@@ -9,6 +9,9 @@ pub data Filter { name: List<u8>, pattern: Pattern }
 // Reads `name=value`, `name=prefix*`, or a `name` alone, which accepts any value. Returns none if
 // the name is empty. CoAP sends each part of a query by itself, with its escapes already decoded.
 pub fn parse(query: [u8]) -> Filter? {
+  claim (result is none) == (query.is_empty() or query[0] == '=')
+  claim if result is some(filter) { spells(query, filter) }
+
   (name, value) = query.cut('=')
   if name.is_empty() { return none }
   wanted = value else "*".bytes
@@ -19,6 +22,19 @@ pub fn parse(query: [u8]) -> Filter? {
   }
 
   Filter { name: name.lower_ascii(), pattern }
+}
+
+// What it means for a part of a query to stand for a filter. The name ends at the first `=`.
+pub spec fn spells(query: [u8], filter: Filter) -> Bool {
+  size = filter.name.size
+  if size > query.size { return false }
+  (name, rest) = (query[..size], query[size..])
+  not name.has('=')
+    and (every i in 0..size { filter.name[i] == name[i].lower_ascii() })
+    and match filter.pattern {
+      :exact(whole) => rest == ['='] + whole and whole.last() != '*'
+      :prefix(start) => rest == ['='] + start + ['*'] or (rest.is_empty() and start.is_empty())
+    }
 }
 
 // What it means for a link to meet a filter.

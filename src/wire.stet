@@ -59,6 +59,17 @@ pub spec fn extension(number: Int) -> [u8] {
 
 spec fn byte(number: Int) -> u8 { u8(number.floor_mod(256)) }
 
+// ## What options hold
+
+pub spec fn values(message: Message, number: Int) -> [List<u8>] {
+  message.options.filter(option => option.number == number).map(option => option.value)
+}
+
+// The number in the first such option, or none if there isn't one (section 3.2).
+pub spec fn number_in(message: Message, number: Int) -> Int? {
+  big_endian((try message.options.first_where(option => option.number == number)).value)
+}
+
 // ## For proofs
 
 pub spec fn last_number(previous: Int, options: [Option]) -> Int {
