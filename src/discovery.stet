@@ -4,6 +4,7 @@ import ./coap { Code, Header, Message, Option, OptionName }
 import ./directory { Directory }
 import ./filter { Filter }
 import ./protocol
+import ./wire
 
 const link_format = 40  // the number of application/link-format
 
@@ -41,6 +42,29 @@ pub fn reply_to(directory: Directory, datagram: [u8]) -> Message? {
       and (reply.options.has(coap.number_option(:block2, position.to_option(block.has_more)))
         or not (request.has(:block2) or block.has_more))
   }
+
+  // A valid request always gets a reply. That has content if the block exists, and is 4.00 if not.
+  claim if coap.decode(datagram) returns request and protocol.is_valid_request(request) {
+    filters_of(request) returns filters
+      and result is some(reply)
+      and reply.header.code
+        == if protocol.block_exists(request, directory.answer(filters)) { 0x45 } else { 0x80 }
+  }
+
+  // No other request gets content, and the reply's options describe its block and the whole answer.
+  claim if result is some(reply) and reply.header.code == 0x45 {
+    coap.decode(datagram) returns request
+      and protocol.is_valid_request(request)
+      and filters_of(request) returns filters
+      and protocol.has_options_for(reply.options, request, directory.answer(filters))
+  }
+
+  // A caller can match every reply but a reset to its request.
+  claim if result is some(reply) and reply.header.kind is not :reset {
+    coap.decode(datagram) returns request and protocol.is_reply_to(reply, request)
+  }
+
+  claim if result is some(reply) { wire.in_order(0, reply.options) }
 
   // A small device is never sent more of an answer than it made room for.
   claim if result is some(reply) and reply.header.code == Code.content.number {
@@ -82,6 +106,18 @@ fn respond(directory: Directory, request: Message) -> Response fails Refusal {
     result.options.size > 0
       and result.options.filter(option => option.number == OptionName.etag.number)
         == [result.options[0]]
+  }
+
+  claim if protocol.asks_for_links(request) and protocol.has_valid_query(request) {
+    filters_of(request) returns filters
+      and succeeds == protocol.block_exists(request, directory.answer(filters))
+      and (succeeds or fails :bad_block_size or fails :past_the_end)
+  }
+
+  claim if succeeds {
+    protocol.asks_for_links(request)
+      and filters_of(request) returns filters
+      and protocol.has_options_for(result.options, request, directory.answer(filters))
   }
 
   if refusal_of(request) is some(refusal) { fail refusal }

@@ -1,8 +1,14 @@
-// Which requests have to be served, for claims to use. The numbers are written out as RFC 7252 and
-// RFC 7959 give them, so that a slip in the code's tables can't change these too.
+// Which requests have to be served and how, for claims to use. The numbers are written out as RFC
+// 7252 and RFC 7959 give them, so that a slip in the code's tables can't change these too.
 import ./coap { Message, Option }
 import ./filter { Filter }
 import ./wire
+
+pub spec fn is_valid_request(request: Message) -> Bool {
+  request.header.kind is :confirmable | :non_confirmable
+    and asks_for_links(request)
+    and has_valid_query(request)
+}
 
 // It's a GET of /.well-known/core that accepts link-format, and isn't meant for a proxy.
 pub spec fn asks_for_links(request: Message) -> Bool {
@@ -46,3 +52,40 @@ pub spec fn are_filters_of(filters: [Filter], request: Message) -> Bool {
 
 // The value of Block2. Leaving it out asks for the first 1,024 bytes.
 pub spec fn asked_block(request: Message) -> Int { wire.number_in(request, 23) else 6 }
+
+// Where that block starts in the answer, and the most that it may hold.
+spec fn block_size(request: Message) -> Int { 16 << asked_block(request).floor_mod(8) }
+spec fn block_start(request: Message) -> Int { asked_block(request) / 16 * block_size(request) }
+
+// A size of 7 is reserved. Even an empty answer has a first block.
+pub spec fn block_exists(request: Message, answer: [u8]) -> Bool {
+  asked_block(request) % 8 != 7
+    and (block_start(request) == 0 or block_start(request) < answer.size)
+}
+
+// The options are ETag and Content-Format, and then Block2 and Size2 unless the caller neither
+// asked for blocks nor needs them.
+pub spec fn has_options_for(options: [Option], request: Message, answer: [u8]) -> Bool {
+  asked = asked_block(request)
+  has_more = block_start(request) + block_size(request) < answer.size
+  is_in_blocks = has_more or wire.number_in(request, 23) is not none
+  options.size == (if is_in_blocks { 4 } else { 2 })
+    and options[0].number == 4
+    and options[0].value.size == 8
+    and holds_number(options[1], 12, 40)
+    and (not is_in_blocks
+      or (holds_number(options[2], 23, asked / 16 * 16 + (if has_more { 8 } else { 0 }) + asked % 8)
+        and holds_number(options[3], 28, answer.size)))
+}
+
+spec fn holds_number(option: Option, number: Int, value: Int) -> Bool {
+  option.number == number and option.value.size <= 4 and big_endian(option.value) == value
+}
+
+// A caller knows its reply by the id and the token.
+pub spec fn is_reply_to(reply: Message, request: Message) -> Bool {
+  reply.header.id == request.header.id
+    and reply.token == request.token
+    and (request.header.kind, reply.header.kind) is (:confirmable, :acknowledgment)
+      | (:non_confirmable, :non_confirmable)
+}
