@@ -13,6 +13,7 @@ import ./coap
 import ./directory { Directory }
 import ./discovery
 import ./link_file
+import ./wire
 
 // CoAP asks senders to stay within 1,152 bytes, and this is all that one Ethernet frame holds.
 const max_datagram_size = 1500
@@ -59,7 +60,26 @@ fn next_datagram(socket: net.Socket) -> tasks.Next<Datagram> {
   }
 }
 
+// There's no other way for anything to be sent.
+claim never uses Udp except [net.listen_udp, Udp.receive, handle_datagram]
+
 fn handle_datagram(socket: net.Socket, datagram: Datagram) {
+  // The sender gets the bytes of the reply that its request and the links alone decide.
+  claim before Udp.reply(_, receiver, bytes) {
+    receiver == datagram.sender
+      and last Current.get() returned directory
+      and discovery.reply_to(directory.value, datagram.bytes) is some(reply)
+      and wire.is_datagram_of(bytes, reply)
+  }
+
+  // It's sent once if there is one, and nothing else is.
+  claim any Current.get() returned directory {
+    Udp.reply.calls.size
+      == if discovery.reply_to(directory.value, datagram.bytes) is none { 0 } else { 1 }
+  }
+
+  claim never uses Udp except [Udp.reply]
+
   reply = discovery.reply_to(Current.get().value, datagram.bytes) else return
 
   // A reply that can't be sent is like one that the network lost, and the caller asks again.
