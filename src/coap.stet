@@ -236,6 +236,7 @@ fn read_extended(edit input: cursor.Cursor, nibble: u8) -> Int {
 // The options may be in any order. Those with the same number keep theirs.
 pub fn encode(message: Message) -> List<u8> {
   claim never panics
+  claim terminates
   claim if wire.in_order(0, message.options) { wire.is_datagram_of(result, message) }
 
   Header { kind, code, id } = message.header

@@ -30,6 +30,7 @@ data Response { code: Code, options: List<Option> = [], payload: List<u8> = [] }
 // Returns none if the datagram gets no reply.
 pub fn reply_to(directory: Directory, datagram: [u8]) -> Message? {
   claim never panics
+  claim terminates
 
   // A reply with content is a block of the answer to its own request, and says which one.
   claim if result is some(reply) and reply.header.code == Code.content.number {

@@ -1,4 +1,5 @@
 // A link, and how it's written in an answer (RFC 6690, section 2).
+import ./link_format
 import ./quoting
 
 // A value keeps the form that it was given in, since small parsers may expect `ct=0` and
@@ -18,6 +19,8 @@ pub fn Value.bytes(self) -> [u8] {
 }
 
 pub fn Attribute.written(self) -> List<u8> {
+  claim result == link_format.attribute_bytes(self)
+
   match @value {
     :flag => concat([";", @name])
     :bare(bytes) => concat([";", @name, "=", bytes])
@@ -26,6 +29,8 @@ pub fn Attribute.written(self) -> List<u8> {
 }
 
 pub fn Link.written(self) -> List<u8> {
+  claim result == link_format.link_bytes(self)
+
   var out = concat(["<", @address, ">"])
   for attribute in @attributes { out.extend(attribute.written()) }
   out

@@ -6,6 +6,9 @@ import ./address { Base }
 import ./budget { Budget, TooMuchResolving }
 import ./directory { TooLarge }
 import ./link { Attribute, Link, Value }
+import ./link_format {
+  is_valid_attribute, is_valid_link, is_valid_value, link_bytes, size_with_commas,
+}
 import ./quoting
 
 const name_bytes = ascii_set_where(c => c.is_letter() or c.is_digit() or "!#$&+-.^_`|~*".has(c))
@@ -14,10 +17,20 @@ const address_ends = ascii_set("><\r\n")
 
 pub fn parse(text: Str) -> List<Link> fails ParseError | TooLarge | TooMuchResolving {
   claim never panics
+  claim terminates
+  claim if succeeds {
+    size_with_commas(result) <= (4 << 20) + 1 and every link in result { is_valid_link(link) }
+  }
 
   var input = scan.new(text.trim_prefix("\u{feff}"), scan.Comments { line: "#" })
   var links = List<Link>(), base: Base? = none, budget = Budget()
   while input.skip_to_token() is not none {
+    decreases input.remaining()
+    invariant every link in links { is_valid_link(link) }
+
+    // The links that are held never come to more than 4 MiB, even if the file is refused later.
+    invariant size_with_commas(links) == budget.link_bytes <= (4 << 20) + 1
+
     if input.eat("@base") {
       base = read_base(edit input)
     } else {
@@ -49,6 +62,12 @@ fn read_base(edit input: Scanner) -> Base {
 }
 
 fn read_link(edit input: Scanner, base: Base?, edit budget: Budget) -> Link {
+  claim if succeeds { input.remaining() < old input.remaining() }
+  claim if succeeds {
+    is_valid_link(result)
+      and budget.link_bytes == old budget.link_bytes + link_bytes(result).size + 1
+  }
+
   input.expect_token("<")
   start = input.offset()
   reference = read_to_bracket(edit input)
@@ -57,6 +76,9 @@ fn read_link(edit input: Scanner, base: Base?, edit budget: Budget) -> Link {
 
   // One link can be too large by itself, so each attribute is paid for before it's kept.
   while input.eat_token(";") {
+    invariant is_valid_link(link) and input.remaining() < old input.remaining()
+    invariant budget.link_bytes == old budget.link_bytes + link_bytes(link).size + 1
+
     attribute = read_attribute(edit input, base, edit budget)
     budget.spend_on_link(attribute.written().size)
     link.attributes.push(attribute)
@@ -72,6 +94,8 @@ fn read_to_bracket(edit input: Scanner) -> Text {
 }
 
 fn read_attribute(edit input: Scanner, base: Base?, edit budget: Budget) -> Attribute {
+  claim if succeeds { is_valid_attribute(result) }
+
   _ = input.skip_to_token()
   start = input.offset()
   name = input.eat_while(name_bytes).lower_ascii()
@@ -92,6 +116,8 @@ fn read_attribute(edit input: Scanner, base: Base?, edit budget: Budget) -> Attr
 }
 
 fn read_value(edit input: Scanner) -> Value {
+  claim if succeeds { is_valid_value(result) }
+
   // A quoted value is taken whole, so nothing in it is ever read as a separator.
   claim every value: List<u8> {
     written = ['='] + quoting.quoted(value)
