@@ -1,6 +1,8 @@
 // All the links that the server knows, in the order of the file.
 import ./filter { Filter, meets }
 import ./link { Link }
+import ./link_format { is_valid_link, link_bytes }
+import ./splitting
 
 // Each block is cut from an answer that's worked out afresh, so this bounds a request's work. It
 // has to stay within 16 MiB, which is as far as blocks of 16 bytes can be numbered.
@@ -16,7 +18,9 @@ pub TooLarge is Shown {
 type Entry { link: Link, written: List<u8> }
 
 pub type Directory { entries: List<Entry> }
-  claim every entry in @entries { entry.written == entry.link.written() }
+  claim every entry in @entries {
+    entry.written == link_bytes(entry.link) and is_valid_link(entry.link)
+  }
   claim size_with_commas(@entries) <= max_answer_size + 1
 
 // This counts a comma after every link, though the last one has none.
@@ -25,11 +29,14 @@ spec fn size_with_commas(entries: [Entry]) -> Int { entries.sum(entry => entry.w
 pub spec fn Directory.links(self) -> [Link] { @entries.map(entry => entry.link) }
 
 pub fn Directory.new(take links: List<Link>) -> Directory fails TooLarge {
+  proved require every link in links { is_valid_link(link) }
   claim never panics
+  claim succeeds == (link_format.size_with_commas(old links) <= (4 << 20) + 1)
   claim if succeeds { result.links() == old links }
 
   var entries = List<Entry>(), size = 0
-  for link in take links {
+  for at, link in take links {
+    invariant size == link_format.size_with_commas((old links)[..at])
     invariant size == size_with_commas(entries) and 0 <= size <= max_answer_size + 1
 
     written = link.written()
@@ -48,10 +55,38 @@ spec fn matching(entries: [Entry], filters: [Filter]) -> [List<u8>] {
     .map(entry => entry.written)
 }
 
+spec fn matching_links(links: [Link], filters: [Filter]) -> [Link] {
+  links.filter(link => every filter in filters { meets(link, filter) })
+}
+
+proof fn same_matches(entries: [Entry], filters: [Filter]) {
+  require every entry in entries { entry.written == link_bytes(entry.link) }
+  claim matching(entries, filters)
+    == matching_links(entries.map(entry => entry.link), filters).map(link_bytes)
+
+  if not entries.is_empty() { same_matches(entries[..entries.size - 1], filters) }
+}
+
 // Returns the links that meet every filter, with commas between them.
 pub fn Directory.answer(self, filters: [Filter]) -> List<u8> {
   claim result == matching(@entries, filters).join(",")
   claim result.size <= max_answer_size
+
+  // Said of the links as they were loaded: a caller that splits the answer gets just those that
+  // match.
+  claim if matching_links(@links(), filters).is_empty() {
+    result.is_empty()
+  } else {
+    splitting.split(result, ',') == matching_links(@links(), filters).map(link_bytes)
+  }
+
+  spec found = matching_links(@links(), filters)
+  proof same_matches(@entries, filters)
+  prove if not found.is_empty() {
+    splitting.split(found.map(link_bytes).join(","), ',') == found.map(link_bytes)
+  } by {
+    splitting.answer_splits(found)
+  }
 
   var out = List<u8>(), is_first = true
   for at, entry in @entries {

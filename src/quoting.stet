@@ -3,7 +3,7 @@
 // `size` is how much of the text the value took, with its quotes and backslashes.
 pub data Unquoted { value: List<u8>, size: Size }
 
-spec fn escaped(value: [u8]) -> [u8] {
+pub spec fn escaped(value: [u8]) -> [u8] {
   value.flat_map(byte => if byte == '"' or byte == '\\' { ['\\', byte] } else { [byte] })
 }
 
