@@ -82,6 +82,14 @@ pub spec fn is_absolute(address: [u8]) -> Bool {
   address.url_scheme() is not none and url.is_url_text(address)
 }
 
+// It's valid and absolute, and resolving it changes nothing.
+pub spec fn is_resolved(address: [u8]) -> Bool {
+  is_utf8(address)
+    and is_valid(address)
+    and url.can_resolve(address, address)
+    and url.resolve_spec(address, address) == address
+}
+
 // A reference with a scheme needs no base.
 spec fn against(base: Base?, reference: [u8]) -> [u8] {
   if reference.url_scheme() is none and base is some(device) {

@@ -72,8 +72,7 @@ pub fn Directory.answer(self, filters: [Filter]) -> List<u8> {
   claim result == matching(@entries, filters).join(",")
   claim result.size <= max_answer_size
 
-  // Said of the links as they were loaded: a caller that splits the answer gets just those that
-  // match.
+  // A caller that splits the answer at its commas gets just the loaded links that match.
   claim if matching_links(@links(), filters).is_empty() {
     result.is_empty()
   } else {

@@ -2,17 +2,24 @@
 // whitespace between the parts of a link, and needn't have commas between links. A line
 // such as `@base <coap://lamp.local>` says what the addresses after it are relative to.
 import scan { ParseError, Scanner }
+import url
 import ./address { Base }
 import ./budget { Budget, TooMuchResolving }
 import ./directory { TooLarge }
 import ./link { Attribute, Link, Value }
 import ./link_format {
-  is_valid_attribute, is_valid_link, is_valid_value, link_bytes, size_with_commas,
+  attribute_bytes, is_valid_attribute, is_valid_link, is_valid_value, link_bytes, size_with_commas,
+  value_bytes,
 }
 import ./quoting
+import ./reading_back {
+  comes_next, has_attributes, is_among_attributes, is_among_links, is_answer_of,
+  is_resolved_attribute, is_resolved_link,
+}
 
 const name_bytes = ascii_set_where(c => c.is_letter() or c.is_digit() or "!#$&+-.^_`|~*".has(c))
 const bare_value_bytes = ascii_set_where(c => c is '!'..='~' and c is not '"' | ',' | ';' | '\\')
+const space_bytes = ascii_set_where(c => c.is_space())
 const address_ends = ascii_set("><\r\n")
 
 pub fn parse(text: Str) -> List<Link> fails ParseError | TooLarge | TooMuchResolving {
@@ -22,20 +29,50 @@ pub fn parse(text: Str) -> List<Link> fails ParseError | TooLarge | TooMuchResol
     size_with_commas(result) <= (4 << 20) + 1 and every link in result { is_valid_link(link) }
   }
 
-  var input = scan.new(text.trim_prefix("\u{feff}"), scan.Comments { line: "#" })
+  // A whole answer reads back as the same links.
+  claim every original: List<Link> {
+    if is_answer_of(text, original) { succeeds and result == original }
+  }
+
+  var input = scan.new(text.trim_prefix("\u{feff}"))
   var links = List<Link>(), base: Base? = none, budget = Budget()
-  while input.skip_to_token() is not none {
+  while skip_to_token(edit input) {
     decreases input.remaining()
     invariant every link in links { is_valid_link(link) }
 
     // The links that are held never come to more than 4 MiB, even if the file is refused later.
     invariant size_with_commas(links) == budget.link_bytes <= (4 << 20) + 1
 
+    invariant every original: List<Link> {
+      if is_answer_of(text, original) {
+        base is none and is_among_links(original, links, input.rest)
+      }
+    }
+
+    prove every original: List<Link> {
+      if is_answer_of(text, original) {
+        links.size < original.size
+          and input.peek_byte() == '<'
+          and is_resolved_link(original[links.size])
+          and comes_next(input.rest, link_bytes(original[links.size]), ",")
+      }
+    }
+
     if input.eat("@base") {
       base = read_base(edit input)
     } else {
-      links.push(read_link(edit input, base, edit budget))
-      _ = input.eat_token(",")
+      link = read_link(edit input, base, edit budget)
+      prove every original: List<Link> {
+        if is_answer_of(text, original) {
+          later = original[links.size + 1..]
+          link == original[links.size]
+            and input.rest.bytes
+              == if later.is_empty() { [] } else { [','] + link_format.answer_bytes(later) }
+        }
+      }
+
+      links.push(link)
+      _ = eat_token(edit input, ",")
     }
   }
 
@@ -50,14 +87,18 @@ fn resolve_at(
   reference: [u8],
   edit budget: Budget,
 ) -> Text {
+  claim if succeeds {
+    address.is_absolute(result) and result == address.resolve(base, reference)
+  }
+
+  claim if base is none and address.is_resolved(reference) { succeeds and result == reference }
+
   if base is some(device) { budget.spend_on_base(device.text.size) }
   address.resolve(base, reference) catch problem { fail input.error_at(start, problem.message) }
 }
 
 fn read_base(edit input: Scanner) -> Base {
-  input.expect_token("<")
-  start = input.offset()
-  text = read_to_bracket(edit input)
+  (start, text) = read_brackets(edit input)
   Base(text) catch problem { fail input.error_at(start, problem.message) }
 }
 
@@ -68,35 +109,89 @@ fn read_link(edit input: Scanner, base: Base?, edit budget: Budget) -> Link {
       and budget.link_bytes == old budget.link_bytes + link_bytes(result).size + 1
   }
 
-  input.expect_token("<")
-  start = input.offset()
-  reference = read_to_bracket(edit input)
-  var link = Link { address: resolve_at(input, start, base, reference, edit budget) }
-  budget.spend_on_link(link.address.size + "<>,".size)
+  claim every original: Link {
+    if base is none
+        and is_resolved_link(original)
+        and comes_next(old input.rest, link_bytes(original), ",")
+        and old budget.link_bytes + link_bytes(original).size <= 4 << 20 {
+      succeeds
+        and result == original
+        and (old input.rest).bytes == link_bytes(original) + input.rest.bytes
+    }
+  }
 
-  // One link can be too large by itself, so each attribute is paid for before it's kept.
-  while input.eat_token(";") {
-    invariant is_valid_link(link) and input.remaining() < old input.remaining()
-    invariant budget.link_bytes == old budget.link_bytes + link_bytes(link).size + 1
+  (start, reference) = read_brackets(edit input)
+  resolved = resolve_at(input, start, base, reference, edit budget)
+  budget.spend_on_link(resolved.size + "<>,".size)
+  Link { address: resolved, attributes: read_attributes(edit input, base, edit budget) }
+}
+
+// Returns what's between the angle brackets, and its offset.
+fn read_brackets(edit input: Scanner) -> (Size, Text) {
+  claim if succeeds { input.remaining() < old input.remaining() }
+  claim every original: Text {
+    written = ['<'] + original.bytes + ['>']
+    if (old input.rest).bytes.starts_with(written) and url.is_url_text(original) {
+      succeeds and result.1 == original and (old input.rest).bytes == written + input.rest.bytes
+    }
+  }
+
+  if not eat_token(edit input, "<") { fail input.error("expected `<`") }
+  start = input.offset()
+  reference = copy input.eat_until_one_of(address_ends)
+  if not input.eat(">") { fail input.error("expected `>`") }
+  (start, reference)
+}
+
+fn read_attributes(edit input: Scanner, base: Base?, edit budget: Budget) -> List<Attribute> {
+  claim if succeeds {
+    input.remaining() <= old input.remaining()
+      and budget.link_bytes == old budget.link_bytes + result.flat_map(attribute_bytes).size
+      and every attribute in result { is_valid_attribute(attribute) }
+  }
+
+  claim every original: List<Attribute> {
+    written = original.flat_map(attribute_bytes)
+    if base is none
+        and has_attributes(old input.rest, original)
+        and old budget.link_bytes + written.size <= (4 << 20) + 1 {
+      succeeds and result == original and (old input.rest).bytes == written + input.rest.bytes
+    }
+  }
+
+  var attributes = List<Attribute>()
+  while eat_token(edit input, ";") {
+    invariant input.remaining() <= old input.remaining()
+    invariant every attribute in attributes { is_valid_attribute(attribute) }
+
+    // One link can be too large by itself, so each attribute is paid for before it's kept.
+    invariant budget.link_bytes == old budget.link_bytes + attributes.flat_map(attribute_bytes).size
+    invariant every original: List<Attribute> {
+      if base is none and has_attributes(old input.rest, original) {
+        is_among_attributes(old input.rest, original, attributes, input.rest)
+      }
+    }
 
     attribute = read_attribute(edit input, base, edit budget)
     budget.spend_on_link(attribute.written().size)
-    link.attributes.push(attribute)
+    attributes.push(attribute)
   }
 
-  link
-}
-
-fn read_to_bracket(edit input: Scanner) -> Text {
-  reference = copy input.eat_until_one_of(address_ends)
-  if not input.eat(">") { fail input.error("expected `>`") }
-  reference
+  attributes
 }
 
 fn read_attribute(edit input: Scanner, base: Base?, edit budget: Budget) -> Attribute {
   claim if succeeds { is_valid_attribute(result) }
+  claim every original: Attribute {
+    written = original.name.bytes + value_bytes(original.value)
+    if base is none
+        and is_resolved_attribute(original)
+        and comes_next(old input.rest, written, ",;") {
+      succeeds and result == original and (old input.rest).bytes == written + input.rest.bytes
+    }
+  }
 
-  _ = input.skip_to_token()
+  _ = skip_to_token(edit input)
   start = input.offset()
   name = input.eat_while(name_bytes).lower_ascii()
   if name.is_empty() { fail input.error("expected the name of an attribute") }
@@ -104,6 +199,15 @@ fn read_attribute(edit input: Scanner, base: Base?, edit budget: Budget) -> Attr
   // Filters use this name for the address, so RFC 6690 reserves it.
   if name == "href" {
     fail input.error_at(start, "an attribute can't be named href")
+  }
+
+  prove every original: Attribute {
+    if is_valid_attribute(original)
+        and comes_next(old input.rest, original.name.bytes + value_bytes(original.value), ",;") {
+      name == original.name
+        and (old input.rest).bytes == name.bytes + input.rest.bytes
+        and comes_next(input.rest, value_bytes(original.value), ",;")
+    }
   }
 
   value = read_value(edit input)
@@ -117,6 +221,13 @@ fn read_attribute(edit input: Scanner, base: Base?, edit budget: Budget) -> Attr
 
 fn read_value(edit input: Scanner) -> Value {
   claim if succeeds { is_valid_value(result) }
+  claim every original: Value {
+    if is_valid_value(original) and comes_next(old input.rest, value_bytes(original), ",;") {
+      succeeds
+        and result == original
+        and (old input.rest).bytes == value_bytes(original) + input.rest.bytes
+    }
+  }
 
   // A quoted value is taken whole, so nothing in it is ever read as a separator.
   claim every value: List<u8> {
@@ -150,3 +261,33 @@ fn read_quoted(edit input: Scanner) -> List<u8> {
 }
 
 fn is_control(byte: u8) -> Bool { (byte < ' ' and byte != '\t') or byte == 0x7f }
+
+// The Scanner could skip comments itself, but then a claim couldn't say what it skips.
+// Returns false at the end of the text.
+fn skip_to_token(edit input: Scanner) -> Bool {
+  claim result == not input.is_at_end() and input.remaining() <= old input.remaining()
+  claim input.peek_byte() != '#'
+  claim if not begins_with_filler(old input.rest) { input.rest == old input.rest }
+
+  input.skip_while(space_bytes)
+  while input.eat("#") {
+    _ = input.eat_until('\n')
+    input.skip_while(space_bytes)
+  }
+
+  not input.is_at_end()
+}
+
+fn eat_token(edit input: Scanner, token: Str) -> Bool {
+  claim input.remaining() <= old input.remaining() - if result { token.size } else { 0 }
+  claim if not token.is_empty() and not begins_with_filler(old input.rest) {
+    result == (old input.rest).starts_with(token)
+      and (old input.rest).bytes == (if result { token.bytes } else { [] }) + input.rest.bytes
+  }
+
+  skip_to_token(edit input) and input.eat(token)
+}
+
+spec fn begins_with_filler(text: [u8]) -> Bool {
+  text.first() is some(first) and (first.is_space() or first == '#')
+}

@@ -36,6 +36,12 @@ test "comments, whitespace and a byte-order mark are left out" {
   expect links_in("").is_empty()
 }
 
+test "they may come between any two tokens, and at the end" {
+  gap = each("", " \t\r\n\u{c}", " # a, <b>; \"c\n# d\n")
+  text = ["", "@base", "<coap://a>", "<1>", ";", "obs", ";", "ct=0", ",", "<2>", "# end"].join(gap)
+  expect links_in(text) == ["<coap://a/1>;obs;ct=0", "<coap://a/2>"]
+}
+
 test "an address is resolved as in RFC 3986, section 5.4" {
   (reference, resolved) = each(
     ("g", "coap://a/b/c/g"),

@@ -3,6 +3,8 @@ import ./address
 import ./link { Attribute, Link, Value }
 import ./quoting
 
+pub spec fn answer_bytes(links: [Link]) -> [u8] { links.map(link_bytes).join(",") }
+
 pub spec fn link_bytes(link: Link) -> [u8] {
   ['<'] + link.address.bytes + ['>'] + link.attributes.flat_map(attribute_bytes)
 }
@@ -35,7 +37,7 @@ pub spec fn is_valid_attribute(attribute: Attribute) -> Bool {
 }
 
 pub spec fn is_valid_name(name: [u8]) -> Bool {
-  not name.is_empty() and name != "href" and every byte in name {
+  not name.is_empty() and name[0] != '#' and name != "href" and every byte in name {
     byte is 'a'..='z' | '0'..='9' | '!' | '#' | '$' | '&' | '+' | '-' | '.' | '^' | '_' | '`' | '|'
       | '~' | '*'
   }
