@@ -109,6 +109,15 @@ fn read_link(edit input: Scanner, base: Base?, edit budget: Budget) -> Link {
       and budget.link_bytes == old budget.link_bytes + link_bytes(result).size + 1
   }
 
+  // The link's address is the one in its brackets, resolved against the base.
+  claim every reference: Text {
+    if succeeds
+        and (old input.rest).bytes.starts_with(['<'] + reference.bytes + ['>'])
+        and url.is_url_text(reference) {
+      result.address == address.resolve(base, reference)
+    }
+  }
+
   claim every original: Link {
     if base is none
         and is_resolved_link(original)
@@ -120,8 +129,8 @@ fn read_link(edit input: Scanner, base: Base?, edit budget: Budget) -> Link {
     }
   }
 
-  (start, reference) = read_brackets(edit input)
-  resolved = resolve_at(input, start, base, reference, edit budget)
+  (start, text) = read_brackets(edit input)
+  resolved = resolve_at(input, start, base, text, edit budget)
   budget.spend_on_link(resolved.size + "<>,".size)
   Link { address: resolved, attributes: read_attributes(edit input, base, edit budget) }
 }
