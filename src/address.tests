@@ -37,6 +37,12 @@ test "brackets may only surround a host" {
   expect resolved("coap://h", each("//[::1]/[a]", "//h?a[]=1", "//[a]@h", "//h[a]")) is none
 }
 
+test "a path that would turn into a host is refused" {
+  // Without its dots, this would be coap://other.
+  expect resolved("coap://h", "coap:/.//other") is none
+  expect resolved("coap://h", "/.//other") == "coap://h//other"
+}
+
 // ## A plain model of section 5.2, which shares nothing with url
 
 data Reference { host: Text? = none, path: Text, query: Text? = none, fragment: Text? = none }

@@ -176,6 +176,15 @@ def check_largest_file():
     assert refused.returncode == 2 and b"over 4194304 bytes" in refused.stderr, refused
 
 
+def check_exit_codes():
+    with server("<coap://a/>") as client:
+        taken = f"127.0.0.1:{client.getpeername()[1]}"
+        for listen, exit_code in [(taken, 1), ("127.0.0.1:port", 2)]:
+            command = COMMAND[:2] + [listen] + COMMAND[3:]
+            refused = subprocess.run(command, capture_output=True, timeout=30)
+            assert refused.returncode == exit_code and not refused.stdout, refused
+
+
 def peak_megabytes(process):
     with open(f"/proc/{process.pid}/status") as status:
         return next(int(line.split()[1]) for line in status if line.startswith("VmHWM")) >> 10
@@ -217,4 +226,5 @@ check_against_model()
 check_flood_and_reload()
 check_largest_datagram()
 check_largest_file()
+check_exit_codes()
 check_cost_of_bad_files()
