@@ -174,6 +174,8 @@ fn read_options(edit input: cursor.Cursor) -> List<Option> {
   var options = List<Option>(), previous = u16(0)
   while input.rest.first() is some(first) and first != payload_marker {
     invariant previous == wire.last_number(0, options) and wire.in_order(0, options)
+
+    // What has been read is the bytes of the options so far.
     invariant old input.rest == wire.options_bytes(0, options) + input.rest
     invariant every message: Message {
       if wire.is_body_of(old input.rest, message) {
@@ -259,7 +261,6 @@ fn put_options(edit out: List<u8>, options: [Option]) {
 
   var previous = u16(0)
   for at, option in options {
-    invariant previous == if at == 0 { 0 } else { options[at - 1].number }
     invariant out + wire.options_bytes(previous, options[at..])
       == old out + wire.options_bytes(0, options)
 

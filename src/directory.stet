@@ -37,7 +37,6 @@ pub fn Directory.new(take links: List<Link>) -> Directory fails TooLarge {
   var entries = List<Entry>(), size = 0
   for at, link in take links {
     invariant size == link_format.size_with_commas((old links)[..at])
-    invariant size == size_with_commas(entries) and 0 <= size <= max_answer_size + 1
 
     written = link.written()
     if size + written.size > max_answer_size { fail TooLarge {} }

@@ -92,7 +92,6 @@ proof fn first_link(links: [Link]) {
   if links.size > 1 {
     first_link(links[..links.size - 1])
     last_link(links)
-    if links.size > 2 { last_link(links[1..]) }
   }
 }
 

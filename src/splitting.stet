@@ -37,7 +37,6 @@ pub proof fn link_splits(link: Link) {
     link_splits(shorter)
     attribute_is_unbroken(last, ',')
     attribute_is_unbroken(last, ';')
-    prove link_bytes(link) == link_bytes(shorter) + [';'] + attribute_bytes(last)[1..]
     one_more_piece(link_bytes(shorter), ';', attribute_bytes(last)[1..])
     joins(:before_link, link_bytes(shorter) + [';'], attribute_bytes(last)[1..], ',')
   } else {
@@ -145,9 +144,6 @@ proof fn attribute_is_unbroken(attribute: Attribute, separator: u8) {
     stays(:in_attributes, start, separator)
     escaped_is_unbroken(value, separator)
     joins(:in_attributes, start + ['"'], quoting.escaped(value), separator)
-    prove attribute_bytes(attribute)[1..] == start + ['"'] + quoting.escaped(value) + ['"']
-  } else {
-    stays(:in_attributes, attribute_bytes(attribute)[1..], separator)
   }
 }
 
@@ -155,8 +151,5 @@ proof fn escaped_is_unbroken(value: [u8], separator: u8) {
   claim place_after(:in_quotes, quoting.escaped(value)) is :in_quotes
   claim is_unbroken(:in_quotes, quoting.escaped(value), separator)
 
-  if value.last() is some(last) {
-    escaped_is_unbroken(value[..value.size - 1], separator)
-    joins(:in_quotes, quoting.escaped(value[..value.size - 1]), quoting.escaped([last]), separator)
-  }
+  if value.last() is some(last) { escaped_is_unbroken(value[..value.size - 1], separator) }
 }
