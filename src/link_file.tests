@@ -99,6 +99,13 @@ test "a link, an anchor or a base that needs percent-encoding is invalid" {
   expect error_in("@base <{bad}>") == "1:8 this isn't a valid address"
 }
 
+test "an unquoted value doesn't swallow the link or the base after it" {
+  // Files that don't end in a line break look like this once they're joined.
+  next = each("<on>;rt=light", "<on;v=1>", "@base <coap://lamp> <on>", "@base<coap://lamp><on>")
+  expect error_in("@base <coap://heater> <temp>;ct=0{next}")
+    == "1:33 a value needs quotes, or a comma or a space before the next link or @base"
+}
+
 test "the links may come to 4 MiB as they're sent, and reading stops there" {
   // The first link is sent as <coap://h/a>;anchor="coap://h/b";t="\\", and a comma follows it.
   first = `@base <coap://h> <a>; anchor=b; t="\\" # a comment`
