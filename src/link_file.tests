@@ -149,3 +149,70 @@ test "links with any titles read back as they were written" (titles: List<List<P
 
   expect parse(links.map(link => link.written().utf8_lossy()).join(",")) == links
 }
+
+// ## Whole files, however they're laid out
+
+table Gap | text: Str {
+  nothing | ""
+  space   | " \t"
+  lf      | "\n"
+  crlf    | "\r\n"
+  comment | " # @base <coap://old> <x>;t=\"a,\n"
+}
+
+// `sent` has HOST where the device's host goes.
+table Form     | in_file: Str    | sent: Str                    | is_unquoted: Bool {
+  flag         | "Obs"           | "obs"                        | false
+  number       | "ct=0"          | "ct=0"                       | true
+  punctuation  | "u=a@b#c>=d"    | "u=a@b#c>=d"                 | true
+  title        | `t="#<a>@base"` | `t="#<a>@base"`              | false
+  anchor       | `anchor="../"`  | `anchor="coap://HOST/"`      | false
+  short_anchor | "anchor=up"     | `anchor="coap://HOST/v1/up"` | true
+}
+
+table Target     | text: Str {
+  plain          | "on"
+  with_comma     | "a,b"
+  with_semicolon | "a;v=1"
+}
+
+data Description {
+  begins_device: Bool,
+  target: Target,
+  attributes: List<(Gap, Form)>,
+  has_comma: Bool,
+  gap: Gap,
+}
+
+test "a file loads as the links that were written in it, or is refused if they run together" (
+  descriptions: List<Description>,
+) {
+  var text = "", links = List<Text>(), host = "", ends_in_value = false, runs_together = false
+  for at, Description { begins_device, target, attributes, has_comma, gap } in descriptions {
+    runs_together = runs_together or ends_in_value
+    if begins_device or at == 0 {
+      host = "device-{at}"
+      text.add("@base{gap.text}<coap://{host}/v1/>{gap.text}")
+    }
+
+    text.add("<{target.text}>")
+    var link = "<coap://{host}/v1/{target.text}>"
+    for (before, form) in attributes {
+      text.add("{before.text};{before.text}{form.in_file}")
+      link.add(";{form.sent.replace("HOST", host)}")
+    }
+
+    text.add("{gap.text}{if has_comma { "," } else { "" }}")
+    links.push(link)
+    ends_in_value = attributes.last() is some((_, last))
+      and last.is_unquoted
+      and gap is :nothing
+      and not has_comma
+  }
+
+  if runs_together {
+    expect parse(text) fails ParseError { .. }
+  } else {
+    expect links_in(text) == links
+  }
+}
