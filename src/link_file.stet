@@ -252,8 +252,18 @@ fn read_value(edit input: Scanner) -> Value {
 
   if not input.eat("=") { return :flag }
   if input.peek_byte() == '"' { return :quoted(read_quoted(edit input)) }
+  start = input.offset()
   bare = input.eat_while(bare_value_bytes)
   if bare.is_empty() { fail input.error("expected a value") }
+
+  // Commas are optional here, so these may be the start of what follows the value, or part of it.
+  if bare.has('<') or bare.ends_with("@base") {
+    fail input.error_at(
+      start,
+      "a value needs quotes, or a comma or a space before the next link or @base",
+    )
+  }
+
   :bare(bare.bytes)
 }
 

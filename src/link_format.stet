@@ -46,8 +46,9 @@ pub spec fn is_valid_name(name: [u8]) -> Bool {
 pub spec fn is_valid_value(value: Value) -> Bool {
   match value {
     :flag => true
-    :bare(bytes) => not bytes.is_empty()
-      and every byte in bytes { '!' <= byte <= '~' and byte is not '"' | ',' | ';' | '\\' }
+    :bare(bytes) => not bytes.is_empty() and not bytes.ends_with("@base") and every byte in bytes {
+      '!' <= byte <= '~' and byte is not '"' | ',' | ';' | '<' | '\\'
+    }
     :quoted(bytes) => every byte in bytes { byte == '\t' or (byte >= ' ' and byte != 0x7f) }
   }
 }
