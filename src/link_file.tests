@@ -42,6 +42,12 @@ test "they may come between any two tokens, and at the end" {
   expect links_in(text) == ["<coap://a/1>;obs;ct=0", "<coap://a/2>"]
 }
 
+test "a comment ends at a carriage return" {
+  expect links_in("# lamps\r<coap://a/1>\r<coap://a/2>\r") == ["<coap://a/1>", "<coap://a/2>"]
+  expect links_in("@base <coap://a> <1>\n# next\r@base <coap://b>\n<2>")
+    == ["<coap://a/1>", "<coap://b/2>"]
+}
+
 test "an address is resolved as in RFC 3986, section 5.4" {
   (reference, resolved) = each(
     ("g", "coap://a/b/c/g"),
