@@ -158,12 +158,21 @@ test "links with any titles read back as they were written" (titles: List<List<P
 
 // ## Whole files, however they're laid out
 
-table Gap | text: Str {
-  nothing | ""
-  space   | " \t"
-  lf      | "\n"
-  crlf    | "\r\n"
-  comment | " # @base <coap://old> <x>;t=\"a,\n"
+table LineEnd | text: Str {
+  lf          | "\n"
+  cr_lf       | "\r\n"
+  cr          | "\r"
+}
+
+type Gap = nothing | space | line_break(LineEnd) | comment(LineEnd)
+
+fn Gap.text(self) -> Text {
+  match self {
+    :nothing => ""
+    :space => " \t"
+    :line_break(end) => end.text
+    :comment(end) => " # @base <coap://old> <x>;t=\"a,{end.text}"
+  }
 }
 
 // `sent` has HOST where the device's host goes.
@@ -198,17 +207,17 @@ test "a file loads as the links that were written in it, or is refused if they r
     runs_together = runs_together or ends_in_value
     if begins_device or at == 0 {
       host = "device-{at}"
-      text.add("@base{gap.text}<coap://{host}/v1/>{gap.text}")
+      text.add("@base{gap.text()}<coap://{host}/v1/>{gap.text()}")
     }
 
     text.add("<{target.text}>")
     var link = "<coap://{host}/v1/{target.text}>"
     for (before, form) in attributes {
-      text.add("{before.text};{before.text}{form.in_file}")
+      text.add("{before.text()};{before.text()}{form.in_file}")
       link.add(";{form.sent.replace("HOST", host)}")
     }
 
-    text.add("{gap.text}{if has_comma { "," } else { "" }}")
+    text.add("{gap.text()}{if has_comma { "," } else { "" }}")
     links.push(link)
     ends_in_value = attributes.last() is some((_, last))
       and last.is_unquoted
