@@ -20,6 +20,7 @@ import ./reading_back {
 const name_bytes = ascii_set_where(c => c.is_letter() or c.is_digit() or "!#$&+-.^_`|~*".has(c))
 const bare_value_bytes = ascii_set_where(c => c is '!'..='~' and c is not '"' | ',' | ';' | '\\')
 const space_bytes = ascii_set_where(c => c.is_space())
+const line_ends = ascii_set("\r\n")
 const address_ends = ascii_set("><\r\n")
 
 pub fn parse(text: Str) -> List<Link> fails ParseError | TooLarge | TooMuchResolving {
@@ -290,7 +291,7 @@ fn skip_to_token(edit input: Scanner) -> Bool {
 
   input.skip_while(space_bytes)
   while input.eat("#") {
-    _ = input.eat_until('\n')
+    _ = input.eat_until_one_of(line_ends)
     input.skip_while(space_bytes)
   }
 
