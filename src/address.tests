@@ -43,6 +43,20 @@ test "a path that would turn into a host is refused" {
   expect resolved("coap://h", "/.//other") == "coap://h//other"
 }
 
+test "a CoAP address needs a host, as RFC 7252 says in section 6.1" {
+  scheme = each("coap", "COAP", "coaps", "coap+tcp", "coaps+tcp", "coap+ws", "coaps+ws")
+  for rest in [":", ":on", ":/lamp/on", "://", ":///on", "://:5683/on", "://me@/on"] {
+    expect (rest, resolved("coap://h", "{scheme}{rest}")) == (rest, none)
+  }
+
+  expect resolved("coap://h", "{scheme}://lamp") == "{scheme.lower_ascii()}://lamp"
+}
+
+test "an address of another kind needn't have a host" {
+  reference = each("urn:dev:1", "tag:lamp.local,2020:on", "file:///manual")
+  expect resolved("coap://h", reference) == reference
+}
+
 // ## A plain model of section 5.2, which shares nothing with url
 
 data Reference { host: Text? = none, path: Text, query: Text? = none, fragment: Text? = none }
