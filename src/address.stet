@@ -77,9 +77,16 @@ fn begins_with_escape(bytes: [u8]) -> Bool {
 
 // ## What the claims mean
 
-// It has a scheme, and no space, quote, backslash or angle bracket.
+// It has a scheme, any host that it needs, and no space, quote, backslash or angle bracket.
 pub spec fn is_absolute(address: [u8]) -> Bool {
-  address.url_scheme() is not none and url.is_url_text(address)
+  address.url_scheme() is not none and names_its_device(address) and url.is_url_text(address)
+}
+
+// A CoAP address says which device to ask (RFC 7252, section 6, and RFC 8323, section 8).
+spec fn names_its_device(address: [u8]) -> Bool {
+  (address.url_scheme() else []) is not "coap" | "coaps" | "coap+tcp" | "coaps+tcp" | "coap+ws"
+      | "coaps+ws"
+    or (address.url_host() is some(host) and not host.is_empty())
 }
 
 // It's valid and absolute, and resolving it changes nothing.
