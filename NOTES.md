@@ -4,7 +4,7 @@
 - **Will it face an open network?** SPEC.md speaks of nearby devices, so the server answers anyone who can reach it. A request of about 20 bytes can draw a reply of about 1,050, so on an open network a forged sender could use it to flood someone else. There it would need the Echo challenge of RFC 9175, which not every small device supports.
 - **Do devices have to find the server itself by multicast?** SPEC.md doesn't say so. It joins no multicast group, so callers need its address.
 - **Should `href=/lamp` match a link whose address was written as `</lamp>`?** It doesn't. As in a resource directory (RFC 9176), a filter sees the resolved address that the caller would get.
-- **Should an address with a scheme and no host be refused?** It isn't, since RFC 3986 calls it absolute and `<urn:dev:1>` is a fair address. But so `<coap:on>` loads as it's written, and so does `<lamp.local:5683/on>`, whose scheme is `lamp.local`.
+- **Should `<lamp.local:5683/on>` be refused?** It's probably a typo, but it loads as it's written, since RFC 3986 reads `lamp.local` as its scheme. Only a CoAP address needs a host, so that `<urn:dev:1>` loads. The alternative is a list of the schemes that are allowed.
 
 ## Rules that must always hold
 1. Blocks that carry the same version tag join into exactly the full answer, whatever sizes I ask for, and even if the links change or the server restarts meanwhile.
@@ -17,7 +17,7 @@
 ## Other rules
 - The links may come to 4 MiB as they're sent, which is about 40,000 of them. A file with more is invalid.
 - So that a bad edit can't use up the server's memory or time, the file may have 32 MiB, and its bases may come to 256 MiB when each is counted once for every address and anchor under it.
-- A file is also invalid if it isn't UTF-8, or has a relative address with no `@base` before it, an address, anchor or base that needs percent-encoding, an attribute named `href`, or a line break or a control character other than a tab inside quotes. As in RFC 6690, those are ASCII's.
+- A file is also invalid if it isn't UTF-8, or has a relative address with no `@base` before it, a CoAP address or anchor with no host, an address, anchor or base that needs percent-encoding, an attribute named `href`, or a line break or a control character other than a tab inside quotes. As in RFC 6690, those are ASCII's.
 - A comment ends at an LF or a CR.
 - A value that has a `<` or ends in `@base` needs quotes, though RFC 6690 doesn't ask for them. Without them the file is invalid, since the value may have run into the next link or base.
 - What needs percent-encoding is as in RFC 3986, and not as in a browser. So it includes `^`, `{`, `|`, `}`, a bracket that isn't around the host, a second `#`, and a `%` that begins no escape.

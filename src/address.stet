@@ -8,6 +8,7 @@ const plain_bytes =
 pub table Problem | message: Str {
   invalid         | "this isn't a valid address"
   no_base         | "a relative address needs an @base before it"
+  no_host         | "a CoAP address needs a host, as in <coap://lamp.local/on>"
   not_a_base      | "a base needs a scheme and a host, as in <coap://lamp.local>"
 }
 
@@ -28,7 +29,8 @@ pub fn resolve(base: Base?, reference: [u8]) -> Text fails Problem {
   claim succeeds
     == (is_utf8(reference)
       and is_valid(reference)
-      and url.can_resolve(against(base, reference), reference))
+      and url.can_resolve(against(base, reference), reference)
+      and names_its_device(url.resolve_spec(against(base, reference), reference)))
   claim if succeeds {
     result == url.resolve_spec(against(base, reference), reference)
   }
@@ -45,8 +47,16 @@ pub fn resolve(base: Base?, reference: [u8]) -> Text fails Problem {
 
   // This comes first because url.resolve would guess what an invalid address was meant to be.
   parts = parse(text) else fail :invalid
-  if parts.raw_scheme is not none { return url.resolve(text, text) else fail :invalid }
-  url.resolve((base else fail :no_base).text, text) else fail :invalid
+  base_text = if parts.raw_scheme is none { (base else fail :no_base).text[..] } else { text }
+  resolved = url.resolve(base_text, text) else fail :invalid
+  if lacks_host(url.parse(resolved) else panic("a resolved address is valid")) { fail :no_host }
+  resolved
+}
+
+// Other schemes may do without a host, as `urn:` does.
+fn lacks_host(parts: url.Parts) -> Bool {
+  (parts.raw_scheme else "") is "coap" | "coaps" | "coap+tcp" | "coaps+tcp" | "coap+ws" | "coaps+ws"
+    and (parts.raw_host else "").is_empty()
 }
 
 // After the host, url.parse accepts some bytes that browsers leave unencoded, such as `{` and `|`.
@@ -95,6 +105,7 @@ pub spec fn is_resolved(address: [u8]) -> Bool {
     and is_valid(address)
     and url.can_resolve(address, address)
     and url.resolve_spec(address, address) == address
+    and names_its_device(address)
 }
 
 // A reference with a scheme needs no base.

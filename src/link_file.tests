@@ -89,6 +89,8 @@ test error_in {
   "</lamp>"                                  => "1:2 a relative address needs an @base before it"
   `<coap://a/1>;anchor="/"`                  => "1:14 a relative address needs an @base before it"
   "<coap://a/1>;anchor"                      => "1:20 expected a value"
+  "<coap:/lamp.local/on>"                    => "1:2 a CoAP address needs a host, as in <coap://lamp.local/on>"
+  "<a:>;anchor=coap:///on"                   => "1:6 a CoAP address needs a host, as in <coap://lamp.local/on>"
   "@base </lamp>"                            => "1:8 a base needs a scheme and a host, as in <coap://lamp.local>"
   "@base <lamp.local:5683>"                  => "1:8 a base needs a scheme and a host, as in <coap://lamp.local>"
   "<coap://a/1>;"                            => "1:14 expected the name of an attribute"
