@@ -213,6 +213,9 @@ def check_cost_of_bad_files():
     check_refused_reload("<a:>" * (MAX_FILE_SIZE // 4), too_large, 150)
     check_refused_reload("<a:>" + ";a" * (MAX_FILE_SIZE // 2 - 2), too_large, 300)
 
+    # Resolving a path that has a dot takes memory for each of its segments.
+    check_refused_reload("<a://h/.".ljust(MAX_FILE_SIZE - 1, "/") + ">", too_large, 150)
+
     # These links would fit, but resolving them all would take half an hour.
     slow = f"@base <a://h/{'./' * 1_000_000}>" + "<x>" * 400_000
     check_refused_reload(slow, "counted once for each address", 60)
