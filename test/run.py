@@ -225,9 +225,21 @@ def check_cost_of_bad_files():
     check_refused_reload("<coap://a/>".ljust(MAX_FILE_SIZE + 1), "large", 60)
 
 
+def check_cost_of_long_addresses():
+    places = ["<a://h/PATH>", "<a:>;anchor=a://h/PATH", "@base <a://h/PATH> <x>"]
+    places.append("@base <a://h/PATH/> <PATH>")
+    for place in places:
+        for segment in ["/", "/a", "/a/%2e%2e"]:
+            for size in [MAX_ANSWER_SIZE, MAX_FILE_SIZE]:
+                path = segment * ((size - 50) // place.count("PATH") // len(segment))
+                text = place.replace("PATH", "." + path) + " broken"
+                check_refused_reload(text, "last good value is kept", 150)
+
+
 check_against_model()
 check_flood_and_reload()
 check_largest_datagram()
 check_largest_file()
 check_exit_codes()
 check_cost_of_bad_files()
+check_cost_of_long_addresses()
