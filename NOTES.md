@@ -16,7 +16,7 @@
 
 ## Other rules
 - The links may come to 4 MiB as they're sent, which is about 40,000 of them. A file with more is invalid.
-- So that a bad edit can't use up the server's memory or time, the file may have 32 MiB, and its bases may come to 256 MiB when each is counted once for every address and anchor under it.
+- So that a bad edit can't use up the server's memory or time, the file may have 32 MiB, an address or anchor and its base may come to 4 MiB as they're written, and the bases may come to 256 MiB when each is counted once for every address and anchor under it.
 - A file is also invalid if it isn't UTF-8, or has a relative address with no `@base` before it, a CoAP address or anchor with no host, an address, anchor or base that needs percent-encoding, an attribute named `href`, or a line break or a control character other than a tab inside quotes. As in RFC 6690, those are ASCII's.
 - A comment ends at an LF or a CR.
 - A value that has a `<` or ends in `@base` needs quotes, though RFC 6690 doesn't ask for them. Without them the file is invalid, since the value may have run into the next link or base.

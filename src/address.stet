@@ -5,8 +5,13 @@ import url
 const plain_bytes =
   ascii_set_where(c => c.is_letter() or c.is_digit() or "-._~!$&'()*+,;=:@/?".has(c))
 
+// Resolving takes up to 20 bytes of memory for each byte of an address and its base. No answer has
+// room for an address that's longer than this.
+const max_size_with_base = 4 << 20
+
 pub table Problem | message: Str {
   invalid         | "this isn't a valid address"
+  too_long        | "this address and its base come to over 4194304 bytes"
   no_base         | "a relative address needs an @base before it"
   no_host         | "a CoAP address needs a host, as in <coap://lamp.local/on>"
   not_a_base      | "a base needs a scheme and a host, as in <coap://lamp.local>"
@@ -28,6 +33,7 @@ pub fn Base.new(text: Str) -> Base fails Problem {
 pub fn resolve(base: Base?, reference: [u8]) -> Text fails Problem {
   claim succeeds
     == (is_utf8(reference)
+      and reference.size + (base?.text.size else 0) <= 4 << 20
       and is_valid(reference)
       and url.can_resolve(against(base, reference), reference)
       and names_its_device(url.resolve_spec(against(base, reference), reference)))
@@ -43,6 +49,7 @@ pub fn resolve(base: Base?, reference: [u8]) -> Text fails Problem {
     base is some(device) and url.has_same_origin(result, device.text)
   }
 
+  if reference.size + (base?.text.size else 0) > max_size_with_base { fail :too_long }
   text = reference.utf8() else fail :invalid
 
   // This comes first because url.resolve would guess what an invalid address was meant to be.
@@ -99,9 +106,10 @@ spec fn names_its_device(address: [u8]) -> Bool {
     or (address.url_host() is some(host) and not host.is_empty())
 }
 
-// It's valid and absolute, and resolving it changes nothing.
+// It's valid, absolute and not too long, and resolving it changes nothing.
 pub spec fn is_resolved(address: [u8]) -> Bool {
   is_utf8(address)
+    and address.size <= 4 << 20
     and is_valid(address)
     and url.can_resolve(address, address)
     and url.resolve_spec(address, address) == address

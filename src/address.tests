@@ -57,6 +57,16 @@ test "an address of another kind needn't have a host" {
   expect resolved("coap://h", reference) == reference
 }
 
+test "an address and its base may come to 4 MiB" {
+  base = Base("coap://h/{"a".repeat((4 << 20) - 11)}")
+  expect resolve(base, "/b") == "coap://h/b"
+  expect resolve(base, "/bc") fails :too_long
+
+  longest = "a:{"b".repeat((4 << 20) - 2)}"
+  expect resolve(none, longest) == longest
+  expect resolve(none, "{longest}b") fails :too_long
+}
+
 // ## A plain model of section 5.2, which shares nothing with url
 
 data Reference { host: Text? = none, path: Text, query: Text? = none, fragment: Text? = none }
