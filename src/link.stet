@@ -12,6 +12,13 @@ pub data Attribute { name: Text, value: Value }
 pub data Link { address: Text, attributes: List<Attribute> = [] }
 
 pub fn Value.bytes(self) -> [u8] {
+  // Filters see just the value that a caller is sent.
+  claim link_format.value_bytes(self) == match self {
+    :flag => result
+    :bare(_) => ['='] + result
+    :quoted(_) => ['='] + quoting.quoted(result)
+  }
+
   match self {
     :flag => []
     :bare(bytes) | :quoted(bytes) => bytes
