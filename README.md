@@ -22,7 +22,7 @@ It answers anyone who can reach it, so keep it on a network that you trust. SIGT
 
 ## The links file
 
-It's in link-format (RFC 6690), with `#` comments, and commas between links are optional. An `@base` line says what the addresses and anchors after it are relative to:
+It's in link-format (RFC 6690), with `#` comments, and whitespace will do in place of the comma between links. An `@base` line says what the addresses and anchors after it are relative to:
 
     @base <coap://lamp.local/v1/>
     <state>;rt="light dimmer";title="Hall, north; by the stairs"
@@ -52,20 +52,21 @@ The proofs assume the claims of Stet's own libraries, and that memory and time d
 
 - **Filters.** Each part of a query that isn't empty becomes the one filter that it spells. An answer has exactly the loaded links that meet every filter, in order.
 - **Requests.** A valid request gets content if its block exists, and 4.00 if it doesn't. No other datagram gets content. Every reply but a reset has its request's id and token. What an invalid request gets in place of content is only tested.
-- **Blocks.** A reply with content has the requested block of that answer and the answer's tag, and has no more of it than the caller asked for. If the caller asked for blocks or needs them, its Block2 says which one it is and whether more follow, and its Size2 is the whole answer's size. Consecutive blocks with the same tag join into exactly the full answer, even if their sizes differ. That assumes that two versions of an answer don't share a tag. That the tag is the first 64 bits of their SHA-256 is only tested.
+- **Blocks.** A reply with content has the requested block of that answer and the answer's tag, and has no more of it than the caller asked for. If the caller asked for blocks or needs them, its Block2 says which one it is and whether more follow, and its Size2 is the whole answer's size. Consecutive blocks with the same tag join into exactly the full answer, even if their sizes differ. That assumes that two versions of an answer don't share a tag, which someone who writes the links could make them do on purpose. That the tag is the first 64 bits of their SHA-256 is only tested.
 - **What's sent.** A datagram is decoded just if it has the layout of RFC 7252, as src/wire.stet states it. Its reply depends only on it and the current links, and is handed to the socket once, in that layout, for its sender. Nothing else is sent over UDP. Receiving, with its limit of 1,500 bytes, is only tested.
 - **Commas and semicolons.** Every loaded link is written in link-format. A caller that splits an answer at the commas outside quotes and angle brackets gets exactly the matching links, and splitting one at its semicolons gives exactly its address and its attributes.
 - **Reading links.** A quoted value with no control characters is read whole, if it's quoted as the server writes one. A whole answer of up to 4 MiB loads as the same links, if resolving their addresses and anchors again would change nothing. What a file with comments, whitespace, upper-case names or `@base` lines loads as is only tested, apart from the next point.
-- **Addresses.** Every loaded address and anchor has a scheme, and no space, quote or angle bracket. A link's address is the one in its brackets, resolved against a base as Stet's url library defines RFC 3986, so a path never leads to another host. An address or a base is refused if its path, query or fragment needs percent-encoding. It's only tested that the base is the latest `@base`, that an anchor is resolved the same way, and that the result needs no percent-encoding.
+- **Addresses.** Every loaded address and anchor has a scheme, a host if the scheme is one of CoAP's, and no space, quote or angle bracket. A link's address is the one in its brackets, resolved against a base as Stet's url library defines RFC 3986, so a path never leads to another host. An address or a base is refused if its path, query or fragment needs percent-encoding. It's only tested that the base is the latest `@base`, that an anchor is resolved the same way, and that the result needs no percent-encoding.
 - **Bad input.** Parsing a file, working out the reply to any datagram, and encoding it never panic and always finish. The parser counts each link and attribute before it keeps it, and never keeps more than 4 MiB of them as they'd be sent. The memory and time that this takes are only tested.
 
 ## What's checked as a file loads
 
-The limits in NOTES.md on the file's size and on its bases. With them, refusing the worst files that were tried took under a second and about 170 MB, beside the links in use. The server doesn't answer while it loads.
+The limits in NOTES.md on the size of the file, of each address and of the bases. With them, refusing the worst files that were tried took up to 1.5 s or about 250 MB, beside the links in use. The server doesn't answer while it loads.
 
 ## What's only tested
 
 - Resolving addresses: on examples from RFC 3986, on every short path against a separate model, and with every byte in each part of an address.
+- Reading whole files, with random devices, comments, line endings and missing commas, against the links that were written in them.
 - The layout of CoAP messages against examples from RFC 7252, and how each invalid request is refused or ignored.
 - Reloads, restarts, callers at the same time and the largest datagram, on a simulated network.
 - The built server over real UDP, by test/run.py: random queries against a separate model, damaged datagrams, the largest datagram and file, the exit codes, and the memory that a reload of each kind of oversized file takes.

@@ -3,7 +3,7 @@
 import ./directory { TooLarge, max_answer_size }
 
 // Resolving an address goes through the whole of its base, even if it keeps little of it. This
-// much takes under a second, and lets the most links that fit each have a base of 500 bytes.
+// much takes about a second, and lets the most links that fit each have a base of 500 bytes.
 const max_base_bytes = 256 << 20
 
 pub data TooMuchResolving {}
