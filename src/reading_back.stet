@@ -89,14 +89,5 @@ proof fn first_link(links: [Link]) {
   claim answer_bytes(links)
     == link_bytes(links[0]) + if links.size == 1 { [] } else { [','] + answer_bytes(links[1..]) }
 
-  if links.size > 1 {
-    first_link(links[..links.size - 1])
-    last_link(links)
-  }
-}
-
-proof fn last_link(links: [Link]) {
-  require links.size > 1
-  claim answer_bytes(links)
-    == answer_bytes(links[..links.size - 1]) + [','] + link_bytes(links[links.size - 1])
+  if links.size > 1 { first_link(links[..links.size - 1]) }
 }
