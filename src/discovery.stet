@@ -171,7 +171,8 @@ fn refusal_of(request: Message) -> Refusal? {
 
   if request.has_bad_option() { return :bad_option }
   if request.has(:proxy_uri) or request.has(:proxy_scheme) { return :proxy_request }
-  if request.values(:uri_path) != [".well-known", "core"] { return :wrong_path }
+  path = request.values(:uri_path)
+  if path != [".well-known", "core"] and path != ["rd-lookup", "res"] { return :wrong_path }
   if request.header.code != Code.get.number { return :wrong_method }
   if request.number(:accept) is some(format) and format != link_format { return :wrong_format }
   none

@@ -47,6 +47,19 @@ test "another path is 4.04, and another method is 4.05" {
   })
 }
 
+test "/rd-lookup/res answers exactly as /.well-known/core does" {
+  lookup_path = concat([[0xb9], "rd-lookup", [0x03], "res"])
+  endings: List<List<u8>> = [[], concat([[0x44], "rt=x"]), [0x41, '='], [0x60], [0xc1, 0x10]]
+  with_server(() => {
+    for method in [u8(0x01), 0x02] {
+      for options in endings {
+        expect send("phone", concat([[0x40, method, 0, 1], lookup_path, options]))
+          == send("phone", concat([[0x40, method, 0, 1], core_path, options]))
+      }
+    }
+  })
+}
+
 test "a confirmable message is reset if it's a ping, a response or malformed" {
   with_server(() => {
     expect send("phone", [0x40, 0x00, 0, 1]) == [0x70, 0, 0, 1]

@@ -10,10 +10,15 @@ pub spec fn is_valid_request(request: Message) -> Bool {
     and has_valid_query(request)
 }
 
-// It's a GET of /.well-known/core that accepts link-format, and isn't meant for a proxy.
+pub spec fn has_lookup_path(request: Message) -> Bool {
+  path = wire.values(request, 11)
+  path == [".well-known", "core"] or path == ["rd-lookup", "res"]
+}
+
+// It's a GET of such a path that accepts link-format, and isn't meant for a proxy.
 pub spec fn asks_for_links(request: Message) -> Bool {
   request.header.code == 0x01
-    and wire.values(request, 11) == [".well-known", "core"]
+    and has_lookup_path(request)
     and (wire.number_in(request, 17) else 40) == 40
     and (every option in request.options { option.number is not 35 | 39 })
     and has_supported_options(request)
