@@ -23,7 +23,9 @@ const space_bytes = ascii_set_where(c => c.is_space())
 const line_ends = ascii_set("\r\n")
 const address_ends = ascii_set("><\r\n")
 
-pub fn parse(text: Str) -> List<Link> fails ParseError | TooLarge | TooMuchResolving {
+// A device's payload is read with a `fixed_base`, and may have no `@base` of its own.
+pub fn parse(text: Str, fixed_base: Base? = none) -> List<Link>
+    fails ParseError | TooLarge | TooMuchResolving {
   claim never panics
   claim terminates
   claim if succeeds {
@@ -32,11 +34,11 @@ pub fn parse(text: Str) -> List<Link> fails ParseError | TooLarge | TooMuchResol
 
   // A whole answer reads back as the same links.
   claim every original: List<Link> {
-    if is_answer_of(text, original) { succeeds and result == original }
+    if fixed_base is none and is_answer_of(text, original) { succeeds and result == original }
   }
 
   var input = scan.new(text.trim_prefix("\u{feff}"))
-  var links = List<Link>(), base: Base? = none, budget = Budget()
+  var links = List<Link>(), base = fixed_base, budget = Budget()
   while skip_to_token(edit input) {
     decreases input.remaining()
     invariant every link in links { is_valid_link(link) }
@@ -45,13 +47,13 @@ pub fn parse(text: Str) -> List<Link> fails ParseError | TooLarge | TooMuchResol
     invariant size_with_commas(links) == budget.link_bytes <= (4 << 20) + 1
 
     invariant every original: List<Link> {
-      if is_answer_of(text, original) {
+      if fixed_base is none and is_answer_of(text, original) {
         base is none and is_among_links(original, links, input.rest)
       }
     }
 
     prove every original: List<Link> {
-      if is_answer_of(text, original) {
+      if fixed_base is none and is_answer_of(text, original) {
         links.size < original.size
           and input.peek_byte() == '<'
           and is_resolved_link(original[links.size])
@@ -59,12 +61,12 @@ pub fn parse(text: Str) -> List<Link> fails ParseError | TooLarge | TooMuchResol
       }
     }
 
-    if input.eat("@base") {
+    if fixed_base is none and input.eat("@base") {
       base = read_base(edit input)
     } else {
       link = read_link(edit input, base, edit budget)
       prove every original: List<Link> {
-        if is_answer_of(text, original) {
+        if fixed_base is none and is_answer_of(text, original) {
           later = original[links.size + 1..]
           link == original[links.size]
             and input.rest.bytes

@@ -81,6 +81,15 @@ test "each device's links use its own base" {
   ]
 }
 
+test "with a fixed base, `@base` may only be in a comment or a value" {
+  base = Base("coap://lamp/v1/")
+  links = parse("# @base <coap://x>\n<on>;anchor=..;t=\"@base <coap://y>\"", base)
+  expect links == parse(`<coap://lamp/v1/on>;anchor="coap://lamp/";t="@base <coap://y>"`)
+  expect parse(each("@base <coap://x/> <a>", "<a>\n@base <coap://x/>"), base) fails ParseError {
+    ..,
+  }
+}
+
 test error_in {
   "<coap://a/1>\nlamp"                       => "2:1 expected `<`"
   "<coap://a/1"                              => "1:12 expected `>`"
