@@ -1,4 +1,5 @@
 // Checks addresses, and resolves them against a device's base (RFC 3986).
+import addr { Endpoint }
 import url
 
 // What a path, a query or a fragment may have as it is. Any other byte has to be percent-encoded.
@@ -27,6 +28,12 @@ pub fn Base.new(text: Str) -> Base fails Problem {
   parts = parse(text) else fail :invalid
   if parts.raw_scheme is none or parts.normalized_host() is none { fail :not_a_base }
   Base { text }
+}
+
+// The base of a device that gives none. It leaves out CoAP's default port.
+pub fn Base.of_sender(sender: Endpoint) -> Base fails Problem {
+  host_and_port = Endpoint { ..sender, address: sender.address.unmapped() }.text()
+  Base("coap://{host_and_port.trim_suffix(":5683")}")
 }
 
 // Returns the absolute address that `reference` stands for (section 5.2).

@@ -67,6 +67,25 @@ test "an address and its base may come to 4 MiB" {
   expect resolve(none, "{longest}b") fails :too_long
 }
 
+fn root_of(sender: Str) -> Text {
+  resolve(Base.of_sender(addr.parse_endpoint(sender) else panic("the senders are valid")), "/")
+}
+
+test root_of {
+  "10.0.0.9:5683"                => "coap://10.0.0.9/"
+  "10.0.0.9:15683"               => "coap://10.0.0.9:15683/"
+  "0.0.0.0:0"                    => "coap://0.0.0.0:0/"
+  "[::ffff:10.0.0.9]:5684"       => "coap://10.0.0.9:5684/"
+  "[2001:0DB8:0:0:1:0:0:1]:5683" => "coap://[2001:db8::1:0:0:1]/"
+  "[fe80:0:0:0:0:0:0:5683]:80"   => "coap://[fe80::5683]:80/"
+  "[64:ff9b::10.0.0.9]:1"        => "coap://[64:ff9b::a00:9]:1/"
+}
+
+test "every sender has a base" (sender: Endpoint) {
+  base = Base.of_sender(sender)
+  expect resolve(base, "on") == "{base.text}/on"
+}
+
 // ## A plain model of section 5.2, which shares nothing with url
 
 data Reference { host: Text? = none, path: Text, query: Text? = none, fragment: Text? = none }
