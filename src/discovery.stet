@@ -4,28 +4,13 @@ import ./coap { Code, Header, Message, Option, OptionName }
 import ./directory { Directory }
 import ./filter { Filter }
 import ./protocol
+import ./replies { Refusal, Response }
 import ./wire
 
 const link_format = 40  // the number of application/link-format
 
 // Each filter may be tried on every link, so this bounds the work that one datagram can ask for.
 const max_filters = 32
-
-// The reasons are short, since they're sent to small devices.
-table Refusal      | code: Code              | reason: Str {
-  bad_option       | :bad_option             | "unsupported option"
-  proxy_request    | :proxying_not_supported | "not a proxy"
-  wrong_path       | :not_found              | "try /.well-known/core"
-  wrong_method     | :method_not_allowed     | "only GET"
-  wrong_format     | :not_acceptable         | "only link-format"
-  nameless_filter  | :bad_request            | "filter has no name"
-  too_many_filters | :bad_request            | "too many filters"
-  bad_block_size   | :bad_request            | "bad block size"
-  past_the_end     | :bad_request            | "no such block"
-}
-
-// The parts of a reply that don't depend on how the request was sent.
-data Response { code: Code, options: List<Option> = [], payload: List<u8> = [] }
 
 // Returns none if the datagram gets no reply.
 pub fn reply_to(directory: Directory, datagram: [u8]) -> Message? {
@@ -79,19 +64,8 @@ pub fn reply_to(directory: Directory, datagram: [u8]) -> Message? {
 
   // A non-confirmable request with a bad option is rejected, and not answered with 4.02.
   if header.kind is :non_confirmable and request.has_bad_option() { return reject(header) }
-  Response { code, options, payload } = respond(directory, request) catch refusal {
-    Response { code: refusal.code, payload: refusal.reason.bytes }
-  }
-
-  // A non-confirmable reply needs an id that this caller hasn't had from us lately. The request's
-  // own is one, and takes no memory to choose.
-  kind: coap.Kind = if header.kind is :confirmable { :acknowledgment } else { :non_confirmable }
-  Message {
-    header: Header { kind, code: code.number, id: header.id },
-    token: request.token,
-    options,
-    payload,
-  }
+  response = respond(directory, request) catch refusal { refusal.response() }
+  response.into_reply(request)
 }
 
 // Only a confirmable message is told that it was rejected, which is also how a ping is answered.

@@ -1,0 +1,34 @@
+// Why a request may be refused, and how a response becomes the reply to its request.
+import ./coap { Code, Header, Kind, Message, Option }
+
+// The reasons are short, since they're sent to small devices.
+pub table Refusal  | code: Code              | reason: Str {
+  bad_option       | :bad_option             | "unsupported option"
+  proxy_request    | :proxying_not_supported | "not a proxy"
+  wrong_path       | :not_found              | "try /.well-known/core"
+  wrong_method     | :method_not_allowed     | "only GET"
+  wrong_format     | :not_acceptable         | "only link-format"
+  nameless_filter  | :bad_request            | "filter has no name"
+  too_many_filters | :bad_request            | "too many filters"
+  bad_block_size   | :bad_request            | "bad block size"
+  past_the_end     | :bad_request            | "no such block"
+}
+
+// The parts of a reply that don't depend on how the request was sent.
+pub data Response { code: Code, options: List<Option> = [], payload: List<u8> = [] }
+
+pub fn Refusal.response(self) -> Response { Response { code: @code, payload: @reason.bytes } }
+
+pub fn Response.into_reply(take self, request: Message) -> Message {
+  Response { code, options, payload } = take self
+
+  // A non-confirmable reply needs an id that this caller hasn't had from us lately. The request's
+  // own is one, and takes no memory to choose.
+  kind: Kind = if request.header.kind is :confirmable { :acknowledgment } else { :non_confirmable }
+  Message {
+    header: Header { kind, code: code.number, id: request.header.id },
+    token: request.token,
+    options,
+    payload,
+  }
+}
