@@ -39,7 +39,6 @@
 - The 4 MiB of registered links are counted as a lookup sends them: resolved, with their `ep` and the commas between them. A registration with no links still counts toward the 10,000.
 - A parameter's name is in lower case, so `EP` is unknown. A refresh takes only `lt` and `base`, and a `DELETE` takes none. `lt` may have leading zeros.
 - A bad name in a path is 4.00, even for a `DELETE`, and so is the empty one in `/rd/`. A longer path is 4.04.
-- A refresh is 4.00 if the device's links would be invalid under its new base.
 - If a request has several faults, the first of these applies: 4.02, 5.05, 4.05, 4.15, 4.00, 4.04 for a name that isn't registered, 5.03.
 - Only a registration's first Content-Format counts. That of a refresh or a `DELETE` is ignored, as are a `DELETE`'s payload, and an Accept or a Block2 in any of the three.
 - The file may have `ep` attributes of its own. They don't reserve a name.

@@ -27,6 +27,7 @@ pub table Code           | number: u8 {
   not_found              | 0x84
   method_not_allowed     | 0x85
   not_acceptable         | 0x86
+  service_unavailable    | 0xa3
   proxying_not_supported | 0xa5
 }
 

@@ -1,4 +1,4 @@
-// All the links that the server knows, in the order of the file.
+// The links of the file or of one device, in the order that they were written.
 import ./filter { Filter, meets }
 import ./link { Link }
 import ./link_format { is_valid_link, link_bytes }

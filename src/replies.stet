@@ -12,6 +12,10 @@ pub table Refusal  | code: Code              | reason: Str {
   too_many_filters | :bad_request            | "too many filters"
   bad_block_size   | :bad_request            | "bad block size"
   past_the_end     | :bad_request            | "no such block"
+  bad_base         | :bad_request            | "bad base"
+  bad_links        | :bad_request            | "bad links"
+  ep_attribute     | :bad_request            | "links can't have ep"
+  no_room          | :service_unavailable    | "no room"
 }
 
 // The parts of a reply that don't depend on how the request was sent.
