@@ -4,8 +4,9 @@ import ./link { Link }
 import ./link_format { is_valid_link, link_bytes }
 import ./splitting
 
-// Each block is cut from an answer that's worked out afresh, so this bounds a request's work. It
-// has to stay within 16 MiB, which is as far as blocks of 16 bytes can be numbered.
+// Each block is cut from an answer that's worked out afresh, so this bounds a request's work. The
+// file may have this much, and so may all the devices. Together they have to stay within 16 MiB,
+// which is as far as blocks of 16 bytes can be numbered.
 pub const max_answer_size = 4 << 20
 
 pub data TooLarge {}
@@ -17,11 +18,11 @@ pub TooLarge is Shown {
 // Each link is written once, when it's loaded, and not for every request.
 type Entry { link: Link, written: List<u8> }
 
-pub type Directory { entries: List<Entry> }
+pub type Directory { entries: List<Entry>, pub readonly link_bytes: Size }
   claim every entry in @entries {
     entry.written == link_bytes(entry.link) and is_valid_link(entry.link)
   }
-  claim size_with_commas(@entries) <= max_answer_size + 1
+  claim size_with_commas(@entries) == @link_bytes <= max_answer_size + 1
 
 // This counts a comma after every link, though the last one has none.
 spec fn size_with_commas(entries: [Entry]) -> Int { entries.sum(entry => entry.written.size + 1) }
@@ -44,7 +45,7 @@ pub fn Directory.new(take links: List<Link>) -> Directory fails TooLarge {
     entries.push(Entry { link, written })
   }
 
-  Directory { entries }
+  Directory { entries, link_bytes: size }
 }
 
 // The written form of each link that meets every filter, in order.
