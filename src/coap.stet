@@ -21,12 +21,18 @@ pub type Kind = confirmable | non_confirmable | acknowledgment | reset
 pub table Code           | number: u8 {
   empty                  | 0x00
   get                    | 0x01
+  post                   | 0x02
+  delete                 | 0x04
+  created                | 0x41
+  deleted                | 0x42
+  changed                | 0x44
   content                | 0x45
   bad_request            | 0x80
   bad_option             | 0x82
   not_found              | 0x84
   method_not_allowed     | 0x85
   not_acceptable         | 0x86
+  unsupported_format     | 0x8f
   service_unavailable    | 0xa3
   proxying_not_supported | 0xa5
 }
@@ -45,6 +51,8 @@ pub table OptionName | number: u16 | min_size: Int | max_size: Int | may_repeat:
   proxy_uri          | 35          | 1             | 1034          | false
   proxy_scheme       | 39          | 1             | 255           | false
 }
+
+pub const link_format = 40  // the number of application/link-format
 
 pub type Token = List<u8> where it.size <= max_token_size
 pub type OptionValue = List<u8> where it.size <= two_byte_base + 0xffff
@@ -69,6 +77,13 @@ pub fn Message.values(self, name: OptionName) -> List<OptionValue> {
   claim result == wire.values(self, name.number)
 
   @options.filter(option => option.number == name.number).map(option => option.value)
+}
+
+// An address that ends in `?` has one empty part, which asks for nothing.
+pub fn Message.queries(self) -> List<OptionValue> {
+  claim result == protocol.queries(self)
+
+  @values(:uri_query).filter(query => not query.is_empty())
 }
 
 pub fn Message.has(self, name: OptionName) -> Bool {

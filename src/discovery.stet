@@ -7,8 +7,6 @@ import ./protocol
 import ./replies { Refusal, Response }
 import ./wire
 
-const link_format = 40  // the number of application/link-format
-
 // Each filter may be tried on every link, so this bounds the work that one datagram can ask for.
 const max_filters = 32
 
@@ -101,7 +99,7 @@ fn respond(directory: Directory, request: Message) -> Response fails Refusal {
   block = blocks.cut(answer, position) else fail :past_the_end
   var options: List<Option> = [
     Option { number: OptionName.etag.number, value: block.tag },
-    coap.number_option(:content_format, link_format),
+    coap.number_option(:content_format, coap.link_format),
   ]
 
   // A caller that knows nothing of blocks would reject this option, so it's only sent if it was
@@ -118,9 +116,7 @@ fn filters_of(request: Message) -> List<Filter> fails Refusal {
   claim succeeds == protocol.has_valid_query(request)
   claim if succeeds { protocol.are_filters_of(result, request) }
 
-  // An address that ends in `?` has one empty part, which asks for nothing.
-  queries = request.values(:uri_query).filter(query => not query.is_empty())
-  prove queries == protocol.queries(request)
+  queries = request.queries()
   if queries.size > max_filters { fail :too_many_filters }
   queries.map(query => filter.parse(query) else fail Refusal.nameless_filter)
 }
@@ -148,6 +144,6 @@ fn refusal_of(request: Message) -> Refusal? {
   path = request.values(:uri_path)
   if path != [".well-known", "core"] and path != ["rd-lookup", "res"] { return :wrong_path }
   if request.header.code != Code.get.number { return :wrong_method }
-  if request.number(:accept) is some(format) and format != link_format { return :wrong_format }
+  if request.number(:accept) is some(format) and format != coap.link_format { return :wrong_format }
   none
 }

@@ -2,20 +2,30 @@
 import ./coap { Code, Header, Kind, Message, Option }
 
 // The reasons are short, since they're sent to small devices.
-pub table Refusal  | code: Code              | reason: Str {
-  bad_option       | :bad_option             | "unsupported option"
-  proxy_request    | :proxying_not_supported | "not a proxy"
-  wrong_path       | :not_found              | "try /.well-known/core"
-  wrong_method     | :method_not_allowed     | "only GET"
-  wrong_format     | :not_acceptable         | "only link-format"
-  nameless_filter  | :bad_request            | "filter has no name"
-  too_many_filters | :bad_request            | "too many filters"
-  bad_block_size   | :bad_request            | "bad block size"
-  past_the_end     | :bad_request            | "no such block"
-  bad_base         | :bad_request            | "bad base"
-  bad_links        | :bad_request            | "bad links"
-  ep_attribute     | :bad_request            | "links can't have ep"
-  no_room          | :service_unavailable    | "no room"
+pub table Refusal      | code: Code              | reason: Str {
+  bad_option           | :bad_option             | "unsupported option"
+  proxy_request        | :proxying_not_supported | "not a proxy"
+  wrong_path           | :not_found              | "try /.well-known/core"
+  wrong_method         | :method_not_allowed     | "only GET"
+  wrong_format         | :not_acceptable         | "only link-format"
+  nameless_filter      | :bad_request            | "filter has no name"
+  too_many_filters     | :bad_request            | "too many filters"
+  bad_block_size       | :bad_request            | "bad block size"
+  past_the_end         | :bad_request            | "no such block"
+  only_post            | :method_not_allowed     | "only POST"
+  only_post_or_delete  | :method_not_allowed     | "only POST or DELETE"
+  wrong_content_format | :unsupported_format     | "only link-format"
+  unknown_parameter    | :bad_request            | "unknown parameter"
+  repeated_parameter   | :bad_request            | "repeated parameter"
+  no_value             | :bad_request            | "parameter has no value"
+  no_name              | :bad_request            | "ep is missing"
+  bad_name             | :bad_request            | "bad name"
+  bad_lifetime         | :bad_request            | "bad lt"
+  bad_base             | :bad_request            | "bad base"
+  bad_links            | :bad_request            | "bad links"
+  ep_attribute         | :bad_request            | "links can't have ep"
+  refresh_with_payload | :bad_request            | "a refresh has no payload"
+  no_room              | :service_unavailable    | "no room"
 }
 
 // The parts of a reply that don't depend on how the request was sent.

@@ -1,0 +1,67 @@
+import ./coap { Option }
+import ./helpers { request }
+
+fn change_for(line: Str, payload: [u8] = []) -> Change {
+  Change.from_request(request(line, payload))
+}
+
+test "a device may register, refresh or leave" {
+  terms = Terms { base: Base("coap://h/a=b"), lifetime: 4_294_967_295 }
+  expect change_for("POST /rd?lt=4294967295&&ep=Lamp&base=coap://h/a=b", "<a>")
+    == Change { name: "Lamp", action: :register("<a>", terms) }
+  expect change_for("POST /rd?ep=a") == Change { name: "a", action: :register("", Terms {}) }
+  expect change_for("POST /rd/a?lt={"0".repeat(30)}1")
+    == Change { name: "a", action: :refresh(Terms { lifetime: 1 }) }
+  expect change_for("DELETE /rd/a?", "ignored") == Change { name: "a", action: :leave }
+}
+
+fn refusal_for(line: Str) -> Refusal? {
+  _ = change_for(line) catch refusal { return refusal }
+  none
+}
+
+test refusal_for {
+  "GET /rd?ep=a"                   => :only_post
+  "DELETE /rd"                     => :only_post
+  "GET /rd/a"                      => :only_post_or_delete
+  "PUT /rd/.."                     => :only_post_or_delete
+  "POST /rd/a/"                    => :wrong_path
+  "POST /rd"                       => :no_name
+  "POST /rd?ep"                    => :no_value
+  "POST /rd?ep="                   => :bad_name
+  "POST /rd/"                      => :bad_name
+  "DELETE /rd/.."                  => :bad_name
+  "POST /rd?ep=a&ep=a"             => :repeated_parameter
+  "POST /rd/a?lt=1&lt=1"           => :repeated_parameter
+  "POST /rd/a?base=a://h&base"     => :repeated_parameter
+  "POST /rd?EP=a"                  => :unknown_parameter
+  "POST /rd?ep=a&=b"               => :unknown_parameter
+  "POST /rd/a?ep=a"                => :unknown_parameter
+  "DELETE /rd/a?lt=1"              => :unknown_parameter
+  "POST /rd/a?lt="                 => :bad_lifetime
+  "POST /rd/a?lt=0"                => :bad_lifetime
+  "POST /rd/a?lt=+1"               => :bad_lifetime
+  "POST /rd/a?lt=4294967296"       => :bad_lifetime
+  "POST /rd/a?lt={"9".repeat(30)}" => :bad_lifetime
+  "POST /rd/a?base="               => :bad_base
+  "POST /rd/a?base=/v3/"           => :bad_base
+  "POST /rd/a?base=coap://h/>,<a:" => :bad_base
+}
+
+expect change_for("POST /rd/a", " ") fails :refresh_with_payload
+expect change_for("POST /rd?ep=a", ['#', 0xff]) fails :bad_links
+
+fn with_format(line: Str, format: [u8]) -> Change {
+  var message = request(line)
+  message.options.push(Option { number: 12, value: format })
+  Change.from_request(message)
+}
+
+test "a registration's Content-Format has to be 40" {
+  expect with_format("POST /rd?ep=a", [40]) succeeds
+  expect with_format("POST /rd?ep=a", [0, 40]) succeeds
+  expect with_format("POST /rd?ep=a", []) fails :wrong_content_format
+  expect with_format("POST /rd?ep=a", [1, 0, 0, 0, 40]) fails :wrong_content_format
+  expect with_format("POST /rd", [41]) fails :wrong_content_format
+  expect with_format("POST /rd/a", []) succeeds
+}
