@@ -42,6 +42,7 @@ pub table OptionName | number: u16 | min_size: Int | max_size: Int | may_repeat:
   uri_host           | 3           | 1             | 255           | false
   etag               | 4           | 1             | 8             | true
   uri_port           | 7           | 0             | 2             | false
+  location_path      | 8           | 0             | 255           | true
   uri_path           | 11          | 0             | 255           | true
   content_format     | 12          | 0             | 2             | false
   uri_query          | 15          | 0             | 255           | true

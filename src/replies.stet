@@ -25,6 +25,7 @@ pub table Refusal      | code: Code              | reason: Str {
   bad_links            | :bad_request            | "bad links"
   ep_attribute         | :bad_request            | "links can't have ep"
   refresh_with_payload | :bad_request            | "a refresh has no payload"
+  not_registered       | :not_found              | "not registered"
   no_room              | :service_unavailable    | "no room"
 }
 
