@@ -1,26 +1,35 @@
-// Works out the reply to a datagram. Nothing here is told who sent it, or keeps anything afterward.
+// Decides what to do with a datagram, and answers lookups. Nothing here is told who sent it, or
+// keeps anything afterward.
 import ./blocks { Position }
 import ./coap { Code, Header, Message, Option, OptionName }
 import ./directory { Directory }
 import ./filter { Filter }
 import ./protocol
+import ./registry { Registry }
 import ./replies { Refusal, Response }
 import ./wire
 
 // Each filter may be tried on every link, so this bounds the work that one datagram can ask for.
 const max_filters = 32
 
-// Returns none if the datagram gets no reply.
-pub fn reply_to(directory: Directory, datagram: [u8]) -> Message? {
+// `for_registry` holds a request under /rd, which is left to the module `registering`.
+pub type Outcome = silence | reply(Message) | for_registry(Message)
+
+pub fn outcome_of(
+  file: Directory,
+  registry: Registry,
+  datagram: [u8],
+  now: MonotonicTime,
+) -> Outcome {
   claim never panics
   claim terminates
 
   // A reply with content is a block of the answer to its own request, and says which one.
-  claim if result is some(reply) and reply.header.code == Code.content.number {
+  claim if result is :reply(reply) and reply.header.code == Code.content.number {
     coap.decode(datagram) returns request
       and filters_of(request) returns filters
       and position_of(request) is some(position)
-      and blocks.cut(directory.answer(filters), position) is some(block)
+      and blocks.cut(registry.answer(file, filters, now), position) is some(block)
       and reply.payload == block.bytes
       and reply.values(:etag) == [block.tag]
       and (reply.options.has(coap.number_option(:block2, position.to_option(block.has_more)))
@@ -30,50 +39,61 @@ pub fn reply_to(directory: Directory, datagram: [u8]) -> Message? {
   // A valid request always gets a reply. That has content if the block exists, and is 4.00 if not.
   claim if coap.decode(datagram) returns request and protocol.is_valid_request(request) {
     filters_of(request) returns filters
-      and result is some(reply)
+      and result is :reply(reply)
       and reply.header.code
-        == if protocol.block_exists(request, directory.answer(filters)) { 0x45 } else { 0x80 }
+        == if protocol.block_exists(request, registry.answer(file, filters, now)) {
+          0x45
+        } else {
+          0x80
+        }
   }
 
   // No other request gets content, and the reply's options describe its block and the whole answer.
-  claim if result is some(reply) and reply.header.code == 0x45 {
+  claim if result is :reply(reply) and reply.header.code == 0x45 {
     coap.decode(datagram) returns request
       and protocol.is_valid_request(request)
       and filters_of(request) returns filters
-      and protocol.has_options_for(reply.options, request, directory.answer(filters))
+      and protocol.has_options_for(reply.options, request, registry.answer(file, filters, now))
   }
 
   // A caller can match every reply but a reset to its request.
-  claim if result is some(reply) and reply.header.kind is not :reset {
+  claim if result is :reply(reply) and reply.header.kind is not :reset {
     coap.decode(datagram) returns request and protocol.is_reply_to(reply, request)
   }
 
-  claim if result is some(reply) { wire.in_order(0, reply.options) }
+  claim if result is :reply(reply) { wire.in_order(0, reply.options) }
 
   // A small device is never sent more of an answer than it made room for.
-  claim if result is some(reply) and reply.header.code == Code.content.number {
+  claim if result is :reply(reply) and reply.header.code == Code.content.number {
     coap.decode(datagram) returns request
       and reply.payload.size <= 16 << ((request.number(:block2) else 6) % 8)
   }
 
-  header = try coap.read_header(datagram)
+  header = coap.read_header(datagram) else return :silence
   if not header.is_request() { return reject(header) }
   request = coap.decode(datagram) catch _ { return reject(header) }
 
   // A non-confirmable request with a bad option is rejected, and not answered with 4.02.
   if header.kind is :non_confirmable and request.has_bad_option() { return reject(header) }
-  response = respond(directory, request) catch refusal { refusal.response() }
-  response.into_reply(request)
+  if refusal_of_options(request) is none and is_under_rd(request) { return :for_registry(request) }
+  response = respond(file, registry, request, now) catch refusal { refusal.response() }
+  :reply(response.into_reply(request))
+}
+
+fn is_under_rd(request: Message) -> Bool {
+  request.options.first_where(option => option.number == OptionName.uri_path.number) is some(first)
+    and first.value == "rd"
 }
 
 // Only a confirmable message is told that it was rejected, which is also how a ping is answered.
 // So two servers can't keep replying to each other.
-fn reject(header: Header) -> Message? {
-  if header.kind is not :confirmable { return none }
-  Message { header: Header { kind: :reset, code: Code.empty.number, id: header.id } }
+fn reject(header: Header) -> Outcome {
+  if header.kind is not :confirmable { return :silence }
+  :reply(Message { header: Header { kind: :reset, code: Code.empty.number, id: header.id } })
 }
 
-fn respond(directory: Directory, request: Message) -> Response fails Refusal {
+fn respond(file: Directory, registry: Registry, request: Message, now: MonotonicTime) -> Response
+    fails Refusal {
   // Only the first option is a tag. Saying so here keeps the proof of reply_to quick.
   claim if succeeds {
     result.options.size > 0
@@ -83,19 +103,19 @@ fn respond(directory: Directory, request: Message) -> Response fails Refusal {
 
   claim if protocol.asks_for_links(request) and protocol.has_valid_query(request) {
     filters_of(request) returns filters
-      and succeeds == protocol.block_exists(request, directory.answer(filters))
+      and succeeds == protocol.block_exists(request, registry.answer(file, filters, now))
       and (succeeds or fails :bad_block_size or fails :past_the_end)
   }
 
   claim if succeeds {
     protocol.asks_for_links(request)
       and filters_of(request) returns filters
-      and protocol.has_options_for(result.options, request, directory.answer(filters))
+      and protocol.has_options_for(result.options, request, registry.answer(file, filters, now))
   }
 
   if refusal_of(request) is some(refusal) { fail refusal }
   position = position_of(request) else fail :bad_block_size
-  answer = directory.answer(filters_of(request))
+  answer = registry.answer(file, filters_of(request), now)
   block = blocks.cut(answer, position) else fail :past_the_end
   var options: List<Option> = [
     Option { number: OptionName.etag.number, value: block.tag },
@@ -139,11 +159,17 @@ fn position_of(request: Message) -> Position? {
 fn refusal_of(request: Message) -> Refusal? {
   claim (result is none) == protocol.asks_for_links(request)
 
-  if request.has_bad_option() { return :bad_option }
-  if request.has(:proxy_uri) or request.has(:proxy_scheme) { return :proxy_request }
+  if refusal_of_options(request) is some(refusal) { return refusal }
   path = request.values(:uri_path)
   if path != [".well-known", "core"] and path != ["rd-lookup", "res"] { return :wrong_path }
   if request.header.code != Code.get.number { return :wrong_method }
   if request.number(:accept) is some(format) and format != coap.link_format { return :wrong_format }
+  none
+}
+
+// These refusals apply to every path.
+fn refusal_of_options(request: Message) -> Refusal? {
+  if request.has_bad_option() { return :bad_option }
+  if request.has(:proxy_uri) or request.has(:proxy_scheme) { return :proxy_request }
   none
 }

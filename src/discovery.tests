@@ -1,8 +1,19 @@
 // Option numbers and codes are written out here, as the RFCs give them.
+import ./helpers { at, from_port }
 import ./link { Link }
 import ./link_file
+import ./registering
 
 const no_links = Directory([])
+
+fn reply_to(file: Directory, datagram: [u8]) -> Message? {
+  var registry = Registry()
+  match outcome_of(file, registry, datagram, at(0s)) {
+    :silence => none
+    :reply(message) => message
+    :for_registry(request) => registering.reply_to(edit registry, request, from_port(1), at(0s))
+  }
+}
 
 fn option(number: u16, value: [u8]) -> Option { Option { number, value } }
 
@@ -42,6 +53,13 @@ test "only link-format is acceptable" {
 test "a request for a proxy is 5.05" {
   expect code_for([option(35, "coap://elsewhere/")]) == 0xa5
   expect code_for([option(39, "http")]) == 0xa5
+}
+
+test "a registration in blocks is 4.02, and one for a proxy is 5.05" {
+  (extra, code) = each<(Option, u8)>((option(27, []), 0x82), (option(39, "http"), 0xa5))
+  var request = helpers.request("POST /rd?ep=lamp", "<a>")
+  request.options.push(extra)
+  expect reply_to(no_links, coap.encode(request))?.header.code == code
 }
 
 test "no reply draws a reply" (message: Message) {

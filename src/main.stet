@@ -1,18 +1,21 @@
 // finder --listen HOST:PORT --links FILE
 //
-// A CoAP discovery server. This module has the socket and the file, and the others are pure
-// functions.
+// A CoAP discovery server. This module has the socket, the file and the clock, and the others are
+// pure functions.
 
+import addr { Endpoint }
 import cli
 import io
 import net
 import serving
 import settings
 import tasks
-import ./coap
+import ./coap { Message }
 import ./directory { Directory }
-import ./discovery
+import ./discovery { Outcome }
 import ./link_file
+import ./registering
+import ./registry { Registry }
 import ./wire
 
 // CoAP asks senders to stay within 1,152 bytes, and this is all that one Ethernet frame holds.
@@ -23,14 +26,22 @@ const max_file_size = 32 << 20
 
 const reload_interval = 2s
 
-// A request takes the directory once, so a reload can't change it partway through a reply.
-shared port Current = Loaded { get, set }
+// A lookup or a change is one call, so nothing else can happen partway through it.
+shared port Current = Links { outcome_of, change, set_file }
 
-type Loaded { directory: Frozen<Directory> }
+type Links { file: Frozen<Directory>, registry: Registry }
 
-fn Loaded.get(self) -> Frozen<Directory> { @directory }
+fn Links.outcome_of(self, datagram: [u8], now: MonotonicTime) -> Outcome {
+  discovery.outcome_of(@file.value, @registry, datagram, now)
+}
 
-fn Loaded.set(edit self, take directory: Frozen<Directory>) { @directory = directory }
+fn Links.change(edit self, request: Message, sender: Endpoint, now: MonotonicTime) -> Message {
+  claim never panics  // A panic here would end the server.
+
+  registering.reply_to(edit @registry, request, sender, now)
+}
+
+fn Links.set_file(edit self, take file: Frozen<Directory>) { @file = file }
 
 data Options is cli.Cli {
   listen: net.Address,  // the UDP address to serve, such as 127.0.0.1:5683
@@ -46,7 +57,7 @@ fn load(file: Path) -> Frozen<Directory> {
 
 // If the new file is invalid, that's logged, and the last good one stays in use.
 fn reload_on_change(file: Path) {
-  settings.on_reload([file], reload_interval, _ => load(file), directory => Current.set(directory))
+  settings.on_reload([file], reload_interval, _ => load(file), loaded => Current.set_file(loaded))
 }
 
 data Datagram { sender: net.Peer, bytes: List<u8> }
@@ -64,23 +75,47 @@ fn next_datagram(socket: net.Socket) -> tasks.Next<Datagram> {
 claim never uses Udp except [net.listen_udp, Udp.receive, handle_datagram]
 
 fn handle_datagram(socket: net.Socket, datagram: Datagram) {
-  // The sender gets the bytes of the reply that its request and the links alone decide.
-  claim before Udp.reply(_, receiver, bytes) {
-    receiver == datagram.sender
-      and last Current.get() returned directory
-      and discovery.reply_to(directory.value, datagram.bytes) is some(reply)
-      and wire.is_datagram_of(bytes, reply)
+  // The sender gets the bytes of the reply that was worked out for its datagram.
+  claim before Current.outcome_of(bytes, now) {
+    bytes == datagram.bytes and last Clock.monotonic() returned time and now == time
   }
 
-  // It's sent once if there is one, and nothing else is.
-  claim any Current.get() returned directory {
-    Udp.reply.calls.size
-      == if discovery.reply_to(directory.value, datagram.bytes) is none { 0 } else { 1 }
+  claim before Udp.reply(_, receiver, bytes) {
+    receiver == datagram.sender
+      and last Current.outcome_of(_, _) returned outcome
+      and match outcome {
+        :silence => false
+        :reply(reply) => wire.is_datagram_of(bytes, reply)
+        :for_registry(_) =>
+          last Current.change(_, _, _) returned reply and wire.is_datagram_of(bytes, reply)
+      }
+  }
+
+  // Only the datagram's own request is carried out, for its sender and by the monotonic clock.
+  claim before Current.change(request, sender, now) {
+    last Current.outcome_of(_, time) returned :for_registry(asked)
+      and request == asked
+      and datagram.sender.endpoint() == sender
+      and now == time
+  }
+
+  // That's done once, a reply is sent once if there is one, and nothing else is sent.
+  claim any Current.outcome_of(_, _) returned outcome {
+    Udp.reply.calls.size == (if outcome is :silence { 0 } else { 1 })
+      and Current.change.calls.size == (if outcome is :for_registry(_) { 1 } else { 0 })
   }
 
   claim never uses Udp except [Udp.reply]
 
-  reply = discovery.reply_to(Current.get().value, datagram.bytes) else return
+  now = Clock.monotonic()
+  reply = match Current.outcome_of(datagram.bytes, now) {
+    :silence => return
+    :reply(message) => message
+    :for_registry(request) => {
+      sender = datagram.sender.endpoint() else panic("a UDP sender has an address")
+      Current.change(request, sender, now)
+    }
+  }
 
   // A reply that can't be sent is like one that the network lost, and the caller asks again.
   _ = Udp.reply(socket, datagram.sender, coap.encode(reply))
@@ -106,7 +141,7 @@ fn main() -> u8 {
   port = LocalPort.of_socket(socket) else return io.report(1, "finder: the socket has no port")
   Console.line("listening on {listen.line_with_port(port)}")
 
-  with Current = Loaded { directory } {
+  with Current = Links { file: directory, registry: Registry() } {
     was_told_to_stop = tasks.cancel_when(
       () => serve(socket),
       () => {

@@ -1,9 +1,10 @@
 // These tests run the real main on a simulated network and clock.
 import server/scenarios {
-  checkpoint, kill, reload_config, remove_file, run_command, send_sigterm, start, udp_connect_to,
-  wait, write_bytes, write_file,
+  checkpoint, kill, move_clock, reload_config, remove_file, run_command, send_sigterm, start,
+  udp_connect_to, udp_listen_at, wait, write_bytes, write_file,
 }
 import ./blocks
+import ./helpers
 
 with scenarios
 
@@ -225,5 +226,76 @@ test "callers who fetch during a reload get the old answer or the new one" (dela
       ),
     )
     expect answers.all(answer => answer == lamp_answer or answer == bulb_answer)
+  })
+}
+
+// ## Registering
+
+fn ask(
+  line: Str,
+  payload: Str = "",
+  client: Str = "phone",
+  options: [coap.Option] = [],
+) -> Message {
+  var request = helpers.request(line, payload)
+  request.options.extend(options)
+  coap.decode(send(client, coap.encode(request)))
+}
+
+fn code_for(line: Str, payload: Str = "", client: Str = "phone") -> u8 {
+  ask(line, payload, client).header.code
+}
+
+fn look_up(query: Str) -> Message {
+  reply = ask("GET /.well-known/core?{query}")
+  expect reply.header.code == 0x45 and ask("GET /rd-lookup/res?{query}") == reply
+  reply
+}
+
+fn found(query: Str) -> Text { look_up(query).payload.utf8_lossy() }
+
+const clock = "<coap://hub/clock>;rt=time"
+
+fn lamp_links(base: Str) -> List<Text> {
+  [
+    "<{base}state>;rt=light;title=\"Hall, north; up\";ep=\"lamp\"",
+    "<coap://docs/lamp>;anchor=\"{base}state\";ep=\"lamp\"",
+  ]
+}
+
+fn register_lamp() {
+  links = `<state>;RT=light;title="Hall, north; up",<coap://docs/lamp>;anchor="state"`
+  reply = ask("POST /rd?ep=lamp&base=coap://Lamp.local/v1/", links)
+  expect reply.header.code == 0x41 and reply.values(:location_path) == ["rd", "lamp"]
+}
+
+// The fan has registered from port 4000, with no base.
+fn with_lamp_and_fan(scenario: fn()) {
+  with_server(clock, () => {
+    register_lamp()
+    udp_listen_at("fan", 4000)
+    udp_connect_to("fan", scenarios.port)
+    expect code_for("POST /rd?ep=fan", "</on>;rt=fan", "fan") == 0x41
+    scenario()
+  })
+}
+
+test "devices register and are found, and a refresh moves their relative addresses" {
+  with_lamp_and_fan(() => {
+    register_lamp()
+    links = lamp_links("coap://lamp.local/v1/")
+    first = look_up("ep=lamp")
+    expect first.payload.utf8_lossy() == links.join(",")
+    expect found("rt") == "{clock},<coap://127.0.0.1:4000/on>;rt=fan;ep=\"fan\",{links[0]}"
+
+    udp_listen_at("moved", 4001)
+    udp_connect_to("moved", scenarios.port)
+    expect code_for("POST /rd/fan", client: "moved") == 0x44
+    expect code_for("POST /rd/lamp", client: "moved") == 0x44
+    expect found("ep=fan") == `<coap://127.0.0.1:4001/on>;rt=fan;ep="fan"`
+    expect look_up("ep=lamp") == first
+
+    expect code_for("POST /rd/lamp?base=coap://10.0.0.9/v2/") == 0x44
+    expect found("ep=lamp") == lamp_links("coap://10.0.0.9/v2/").join(",")
   })
 }
