@@ -135,11 +135,17 @@ test "the server stops cleanly when it's told to" {
 
 data Received { tag: List<u8>, payload: List<u8>, has_more: Bool }
 
+data PastTheEnd {}
+
 // Fetches one 16-byte block of the lights.
-fn fetch(client: Str, number: u8) -> Received {
+fn fetch(client: Str, number: u8) -> Received fails PastTheEnd | coap.Malformed {
   query = concat([[0x48], "rt=light"])
   request = concat([[0x40, 0x01, 0, number], core_path, query, [0x81, number * 16]])
   reply = coap.decode(send(client, request))
+  if number > 0 and reply.header.code == 0x80 and reply.payload == "no such block" {
+    fail PastTheEnd {}
+  }
+
   expect reply.header.code == 0x45
   block_option = reply.number(:block2) else panic("a block has this option")
   Received {
@@ -149,11 +155,16 @@ fn fetch(client: Str, number: u8) -> Received {
   }
 }
 
-// Fetches all the lights, and starts again whenever the tag changes, as a caller should.
-fn fetch_all(client: Str) -> Text {
+// Fetches all the lights, and starts again whenever the answer changes, as a caller should.
+fn fetch_all(client: Str, may_shrink: Bool = false) -> Text {
   var received = List<Received>()
   while received.last()?.has_more != false {
-    block = fetch(client, u8(received.size))
+    block = fetch(client, u8(received.size)) catch PastTheEnd(_) {
+      expect may_shrink
+      received.clear()
+      continue
+    }
+
     if received.all(earlier => earlier.tag == block.tag) {
       received.push(block)
     } else {
@@ -297,5 +308,103 @@ test "devices register and are found, and a refresh moves their relative address
 
     expect code_for("POST /rd/lamp?base=coap://10.0.0.9/v2/") == 0x44
     expect found("ep=lamp") == lamp_links("coap://10.0.0.9/v2/").join(",")
+  })
+}
+
+test "a refused request changes nothing, not even a lifetime" {
+  with_lamp_and_fan(() => {
+    before = look_up("")
+    for query in ["", "?ep=..", "?ep=a&ep=b"] { expect code_for("POST /rd{query}") == 0x80 }
+    for bad in ["lt=0", "lt=4294967296", "base=/v3/", "room=hall"] {
+      expect code_for("POST /rd?ep=lamp&{bad}") == 0x80
+    }
+
+    for payload in ["<a>,<b c>", "<a>;EP=fan", "@base <coap://x/> <a>"] {
+      expect code_for("POST /rd?ep=lamp", payload) == 0x80
+    }
+
+    expect code_for("POST /rd/lamp?lt=1", "<a>") == 0x80
+    plain_text = coap.Option { number: 12, value: [] }
+    expect ask("POST /rd?ep=lamp", "<a>", options: [plain_text]).header.code == 0x8f
+    expect code_for("GET /rd") == 0x85 and code_for("POST /rd-lookup/res") == 0x85
+    expect code_for("POST /rd/Lamp") == 0x84
+    wait(2s)
+    expect look_up("") == before
+  })
+}
+
+test "a device drops out when it falls silent, however the date is changed" {
+  jump = each(0s, 2400h, -2400h)
+  with_server(clock, () => {
+    expect code_for("POST /rd?ep=door&lt=3&base=coap://door", "</open>") == 0x41
+    wait(2s)
+    expect code_for("POST /rd/door") == 0x44
+    move_clock(jump)
+    wait(2s)
+    expect found("ep=door") == `<coap://door/open>;ep="door"`
+    wait(2s)
+    expect found("ep=door") == "" and code_for("POST /rd/door") == 0x84
+  })
+}
+
+fn block_of(query: Str, number: u32) -> Message {
+  ask("GET /.well-known/core?{query}", options: [coap.number_option(:block2, number * 16)])
+}
+
+test "a device that leaves changes the tags of just the answers that it was in" {
+  with_lamp_and_fan(() => {
+    (everything, lamp) = (block_of("", 0), block_of("ep=lamp", 0))
+    for _ in 0..2 { expect code_for("DELETE /rd/fan") == 0x42 }
+    expect block_of("", 1).values(:etag)[0] != everything.values(:etag)[0]
+
+    whole = lamp_links("coap://lamp.local/v1/").join(",")
+    var joined = copy lamp.payload
+    for number in 1..whole.size.ceil_div(16) {
+      block = block_of("ep=lamp", u32(number))
+      expect block.values(:etag) == lamp.values(:etag)
+      joined.extend(block.payload)
+    }
+
+    expect joined == whole.bytes
+  })
+}
+
+test "a reload keeps registrations, and a restart forgets them" {
+  with_server(clock, () => {
+    register_lamp()
+    date = "<coap://hub/date>;rt=time"
+    reload_config([("home.links", date)])
+    expect found("rt") == "{date},{lamp_links("coap://lamp.local/v1/")[0]}"
+
+    kill()
+    start([])
+    expect found("rt") == date and code_for("POST /rd/lamp") == 0x84
+  })
+}
+
+test "callers get whole answers while several devices come and go" (delays_ms: [Delay; 2]) {
+  with_server(() => {
+    for i in 0..2 {
+      udp_connect_to("caller-{i}", scenarios.port)
+      udp_connect_to("d{i}", scenarios.port)
+    }
+
+    (answers, _) = simulate(
+      only: [],
+      () => tasks.all(
+        () => tasks.map_index(2, i => fetch_all("caller-{i}", may_shrink: true)),
+        () => tasks.map_index(2, i => {
+          _ = tasks.sleep(Duration.from_ms(delays_ms[i]))
+          expect code_for("POST /rd?ep=d{i}", "<a:{i}>;rt=light", "d{i}") == 0x41
+          expect fetch_all("d{i}", may_shrink: true).contains("<a:{i}>")
+          expect code_for("DELETE /rd/d{i}", client: "d{i}") == 0x42
+        }),
+      ),
+    )
+
+    (first, second) = (`,<a:0>;rt=light;ep="d0"`, `,<a:1>;rt=light;ep="d1"`)
+    endings: List<Text> = ["", first, second, first + second]
+    expect answers.all(answer => endings.any(ending => answer == lamp_answer + ending))
+    expect fetch_all("phone") == lamp_answer
   })
 }
