@@ -1,7 +1,7 @@
 #!/usr/bin/env python3
 # Tries the built server over real UDP, with a client that shares no code with it: random queries
 # against a plain model, a flood of damaged datagrams, a reload, the largest datagram and file,
-# and what a file that's refused can cost.
+# what a file that's refused can cost, senders' addresses and the fullest registry.
 import contextlib
 import os
 import pathlib
@@ -16,6 +16,7 @@ COMMAND = [os.environ["PROGRAM"], "--listen", "127.0.0.1:0", "--links", "home.li
 MAX_ANSWER_SIZE = 4 << 20
 MAX_FILE_SIZE = 32 << 20
 ETAG, URI_PATH, URI_QUERY, BLOCK2, SIZE2 = 4, 11, 15, 23, 28
+POST, DELETE, CREATED, DELETED, CHANGED, NO_ROOM = 0x02, 0x04, 0x41, 0x42, 0x44, 0xA3
 rng = random.Random(1)
 
 
@@ -26,9 +27,9 @@ def save(text):
 
 
 @contextlib.contextmanager
-def server_and_process(text, stderr=None):
+def server_and_process(text, stderr=None, command=COMMAND):
     save(text)
-    process = subprocess.Popen(COMMAND, stdout=subprocess.PIPE, stderr=stderr)
+    process = subprocess.Popen(command, stdout=subprocess.PIPE, stderr=stderr)
     try:
         with socket.socket(socket.AF_INET, socket.SOCK_DGRAM) as client:
             client.connect(("127.0.0.1", int(process.stdout.readline().split(b":")[-1])))
@@ -50,7 +51,11 @@ def request(queries, number, exponent):
     options = [(URI_PATH, b".well-known"), (URI_PATH, b"core")]
     options += [(URI_QUERY, query.encode()) for query in queries]
     options += [(BLOCK2, (number << 4 | exponent).to_bytes(3, "big"))]
-    out, previous = b"\x44\x01" + rng.randbytes(6), 0
+    return encode(0x01, options)
+
+
+def encode(method, options):
+    out, previous = bytes([0x44, method]) + rng.randbytes(6), 0
     for option, value in options:
         out += bytes([(option - previous) << 4 | min(len(value), 13)])
         out += (bytes([len(value) - 13]) if len(value) >= 13 else b"") + value
@@ -236,6 +241,96 @@ def check_cost_of_long_addresses():
                 check_refused_reload(text, "last good value is kept", 150)
 
 
+def change_request(method, target, payload=""):
+    path, _, query = target.partition("?")
+    options = [(URI_PATH, part.encode()) for part in path.split("/")[1:]]
+    options += [(URI_QUERY, part.encode()) for part in query.split("&") if part]
+    return encode(method, options) + (b"\xff" + payload.encode() if payload else b"")
+
+
+def change(client, method, target, payload=""):
+    return exchange(client, change_request(method, target, payload))[1]
+
+
+def check_senders_on_ipv6():
+    try:
+        with socket.socket(socket.AF_INET6, socket.SOCK_DGRAM) as probe:
+            probe.bind(("::1", 0))
+    except OSError:
+        print("IPv6 senders weren't tried, since this machine has no IPv6")
+        return
+
+    for host, in_base in [("::1", "[::1]"), ("::ffff:127.0.0.1", "127.0.0.1")]:
+        command = COMMAND[:2] + [f"[{host}]:0"] + COMMAND[3:]
+        with server_and_process("", command=command) as (client, _):
+            with socket.socket(socket.AF_INET6, socket.SOCK_DGRAM) as device:
+                device.connect((host, client.getpeername()[1]))
+                device.settimeout(2)
+                assert change(device, POST, "/rd?ep=a", "<on>") == CREATED
+                port = device.getsockname()[1]
+                assert get_all(device, [], 6) == f'<coap://{in_base}:{port}/on>;ep="a"'
+
+
+def check_damaged_changes():
+    with server("") as client:
+        assert change(client, POST, "/rd?ep=kept", "<a:>") == CREATED
+        samples = [
+            change_request(POST, "/rd?ep=lamp&lt=1&base=coap://h/v1/", '<on>;anchor="..";t="\\""'),
+            change_request(POST, "/rd/lamp?lt=60&base=coap://[::1]:1"),
+            change_request(DELETE, "/rd/lamp"),
+        ]
+        for count in range(50_000):
+            datagram = bytearray(rng.choice(samples))
+            datagram[rng.randrange(len(datagram))] = rng.randrange(256)
+            client.send(datagram)
+            if count % 100 == 99:
+                assert get_all(client, ["ep=kept"], 6) == '<a:>;ep="kept"'
+
+
+def check_most_registrations():
+    with server("<coap://hub/clock>;rt=time") as client:
+        for i in range(10_000):
+            assert change(client, POST, f"/rd?ep=d{i}&base=coap://h", "</a>") == CREATED
+        assert change(client, POST, "/rd?ep=extra&base=coap://h", "</a>") == NO_ROOM
+        assert change(client, POST, "/rd?ep=d7&base=coap://h", "</b>") == CREATED
+        assert get_all(client, ["href=coap://h/b"], 6) == '<coap://h/b>;ep="d7"'
+        assert change(client, DELETE, "/rd/d0") == DELETED
+        assert change(client, POST, "/rd?ep=extra&base=coap://h", "</a>") == CREATED
+
+
+def check_full_registry_beside_full_file():
+    text = ",".join(f"<coap://d{i}/temp>;rt={'x' * 70}" for i in range(42_000))
+    text = text.ljust(MAX_ANSWER_SIZE, "x")
+    values = {f"d{i:04}": "y" * 380 for i in range(10_000)}
+
+    def registered():
+        return ",".join(f'<coap://h/a>;t={value};ep="{name}"' for name, value in values.items())
+
+    spare = MAX_ANSWER_SIZE - len(registered())
+    for i, name in enumerate(values):
+        values[name] += "y" * (spare // 10_000 + (i < spare % 10_000))
+    whole = f"{text},{registered()}"
+    assert len(whole) == 2 * MAX_ANSWER_SIZE + 1
+
+    with server(text) as client:
+        started = time.monotonic()
+        for name, value in reversed(values.items()):
+            assert change(client, POST, f"/rd?ep={name}&base=coap://h", f"<a>;t={value}") == CREATED
+        assert time.monotonic() - started < 20
+
+        assert change(client, POST, "/rd/d0007?base=coap://hh&lt=1") == NO_ROOM
+        assert change(client, POST, "/rd/d0008") == CHANGED
+        time.sleep(1.1)
+        for exponent in range(7):
+            size = 16 << exponent
+            last = len(whole) // size
+            for number in [0, last // 2, rng.randrange(last // 2, last), last]:
+                options, payload, has_more = get_block(client, [], number, exponent)
+                assert payload.decode() == whole[number * size :][:size]
+                assert has_more == (number < last)
+                assert int.from_bytes(options[SIZE2], "big") == len(whole)
+
+
 check_against_model()
 check_flood_and_reload()
 check_largest_datagram()
@@ -243,3 +338,7 @@ check_largest_file()
 check_exit_codes()
 check_cost_of_bad_files()
 check_cost_of_long_addresses()
+check_senders_on_ipv6()
+check_damaged_changes()
+check_most_registrations()
+check_full_registry_beside_full_file()
