@@ -27,7 +27,12 @@ pub type Directory { entries: List<Entry>, pub readonly link_bytes: Size }
 // This counts a comma after every link, though the last one has none.
 spec fn size_with_commas(entries: [Entry]) -> Int { entries.sum(entry => entry.written.size + 1) }
 
-pub spec fn Directory.links(self) -> [Link] { @entries.map(entry => entry.link) }
+pub spec fn Directory.links(self) -> [Link] {
+  claim every link in result { is_valid_link(link) }
+  claim link_format.size_with_commas(result) == @link_bytes
+
+  @entries.map(entry => entry.link)
+}
 
 pub fn Directory.new(take links: List<Link>) -> Directory fails TooLarge {
   proved require every link in links { is_valid_link(link) }
@@ -55,7 +60,7 @@ spec fn matching(entries: [Entry], filters: [Filter]) -> [List<u8>] {
     .map(entry => entry.written)
 }
 
-spec fn matching_links(links: [Link], filters: [Filter]) -> [Link] {
+pub spec fn matching_links(links: [Link], filters: [Filter]) -> [Link] {
   links.filter(link => every filter in filters { meets(link, filter) })
 }
 
@@ -70,7 +75,8 @@ proof fn same_matches(entries: [Entry], filters: [Filter]) {
 // Returns the links that meet every filter, with commas between them.
 pub fn Directory.answer(self, filters: [Filter]) -> List<u8> {
   claim result == matching(@entries, filters).join(",")
-  claim result.size <= max_answer_size
+  claim result == link_format.answer_bytes(matching_links(@links(), filters))
+  claim result.size <= max_answer_size and (result.is_empty() or result.size < @link_bytes)
 
   // A caller that splits the answer at its commas gets just the loaded links that match.
   claim if matching_links(@links(), filters).is_empty() {

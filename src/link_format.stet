@@ -52,3 +52,16 @@ pub spec fn is_valid_value(value: Value) -> Bool {
     :quoted(bytes) => every byte in bytes { byte == '\t' or (byte >= ' ' and byte != 0x7f) }
   }
 }
+
+// ## For proofs
+
+pub proof fn answers_join(first: [Link], second: [Link]) {
+  claim answer_bytes(first).is_empty() == first.is_empty()
+  claim answer_bytes(second).is_empty() == second.is_empty()
+  claim answer_bytes(first + second)
+    == answer_bytes(first)
+      + (if first.is_empty() or second.is_empty() { [] } else { [','] })
+      + answer_bytes(second)
+
+  if not second.is_empty() { answers_join(first, second[..second.size - 1]) }
+}

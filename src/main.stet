@@ -9,6 +9,7 @@ import io
 import net
 import serving
 import settings
+import sorted
 import tasks
 import ./coap { Message }
 import ./directory { Directory }
@@ -27,21 +28,33 @@ const max_file_size = 32 << 20
 const reload_interval = 2s
 
 // A lookup or a change is one call, so nothing else can happen partway through it.
-shared port Current = Links { outcome_of, change, set_file }
+port Current {
+  outcome_of(datagram: [u8], now: MonotonicTime) readonly -> Outcome
+    claim if result is :reply(reply) { wire.in_order(0, reply.options) }
 
-type Links { file: Frozen<Directory>, registry: Registry }
+  change(request: Message, sender: Endpoint, now: MonotonicTime) -> Message
+    claim wire.in_order(0, result.options)
 
-fn Links.outcome_of(self, datagram: [u8], now: MonotonicTime) -> Outcome {
-  discovery.outcome_of(@file.value, @registry, datagram, now)
+  set_file(take file: Frozen<Directory>)
 }
 
-fn Links.change(edit self, request: Message, sender: Endpoint, now: MonotonicTime) -> Message {
-  claim never panics  // A panic here would end the server.
+shared type Links { file: Frozen<Directory>, registry: Registry }
 
-  registering.reply_to(edit @registry, request, sender, now)
+Links is Current {
+  fn outcome_of(self, datagram: [u8], now: MonotonicTime) -> Outcome {
+    discovery.outcome_of(@file.value, @registry, datagram, now)
+  }
+
+  fn change(edit self, request: Message, sender: Endpoint, now: MonotonicTime) -> Message {
+    // A panic here would end the server. The exception is for a map's 2^48th entry, and a Registry
+    // claims to have at most 10,000.
+    claim never panics except [sorted.SortedMap.count_one_more]
+
+    registering.reply_to(edit @registry, request, sender, now)
+  }
+
+  fn set_file(edit self, take file: Frozen<Directory>) { @file = file }
 }
-
-fn Links.set_file(edit self, take file: Frozen<Directory>) { @file = file }
 
 data Options is cli.Cli {
   listen: net.Address,  // the UDP address to serve, such as 127.0.0.1:5683

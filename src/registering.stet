@@ -12,6 +12,8 @@ pub fn reply_to(
   sender: Endpoint,
   now: MonotonicTime,
 ) -> Message {
+  claim terminates
+
   response = apply(edit registry, Change.from_request(request), sender, now) catch refusal {
     refusal.response()
   }

@@ -1,15 +1,25 @@
 // All the devices' registrations. One that has ended is ignored, and is only removed once its room
 // is needed, so nothing depends on a timer.
-import sorted { SortedMap }
-import ./directory { Directory, max_answer_size }
+import sorted { Entry, SortedMap }
+import ./directory { Directory, matching_links, max_answer_size }
 import ./filter { Filter }
-import ./registration { Name, Registration }
+import ./link { Link }
+import ./link_format { answer_bytes, is_valid_link, link_bytes }
+import ./registration { Registration }
 import ./replies { Refusal }
+import ./splitting
 
 const max_registrations = 10_000
 
 // `link_bytes` counts a comma after every link, though the last one has none.
 pub type Registry { devices: SortedMap<Text, Registration>, link_bytes: Size }
+  claim @devices.is_valid() and @devices.size <= 10_000
+  claim every entry in @devices.entries() { entry.key == entry.value.name }
+  claim @link_bytes == size_of(@devices.entries()) <= (4 << 20) + 1
+
+spec fn size_of(entries: [Entry<Text, Registration>]) -> Int {
+  entries.sum(entry => entry.value.directory.link_bytes)
+}
 
 pub fn Registry.new() -> Registry { Registry { devices: SortedMap.new(), link_bytes: 0 } }
 
@@ -44,14 +54,49 @@ fn Registry.has_room_for(self, registration: Registration) -> Bool {
 fn Registry.remove_ended(edit self, now: MonotonicTime) {
   @devices.retain((_, registration) => registration.is_live(now))
   @link_bytes = 0
-  for entry in @devices.iter() { @link_bytes += entry.value.directory.link_bytes }
+  spec entries = @devices.entries()
+  prove size_of(entries) <= (4 << 20) + 1
+  for at, entry in @devices.iter() {
+    invariant at <= entries.size and _rest.entries() == entries[at..]
+    invariant @link_bytes == size_of(entries[..at]) <= size_of(entries)
+
+    @link_bytes += entry.value.directory.link_bytes
+  }
+}
+
+spec fn live_links(entries: [Entry<Text, Registration>], now: MonotonicTime) -> [Link] {
+  claim every link in result { is_valid_link(link) }
+
+  last = entries.last() else return []
+  live_links(entries[..entries.size - 1], now)
+    + if now < last.value.ends { last.value.directory.links() } else { [] }
 }
 
 // Returns the links that meet every filter: the file's, and then the devices' in order of name.
 pub fn Registry.answer(self, file: Directory, filters: [Filter], now: MonotonicTime) -> List<u8> {
+  spec entries = @devices.entries()
+  spec wanted = matching_links(file.links() + live_links(entries, now), filters)
+  claim result == answer_bytes(wanted) and result.size <= (8 << 20) + 1
+
+  // A caller that splits the answer at its commas gets just those links.
+  claim if not wanted.is_empty() { splitting.split(result, ',') == wanted.map(link_bytes) } by {
+    splitting.answer_splits(wanted)
+  }
+
   var out = file.answer(filters)
-  for entry in @devices.iter() {
+  for at, entry in @devices.iter() {
+    invariant at <= entries.size and _rest.entries() == entries[at..]
+    invariant out
+      == answer_bytes(matching_links(file.links() + live_links(entries[..at], now), filters))
+    invariant out.size <= (4 << 20) + size_of(entries[..at])
+
     if not entry.value.is_live(now) { continue }
+    spec before = file.links() + live_links(entries[..at], now)
+    spec added = entry.value.directory.links()
+    prove file.links() + live_links(entries[..at + 1], now) == before + added
+    prove matching_links(before + added, filters)
+      == matching_links(before, filters) + matching_links(added, filters)
+    proof link_format.answers_join(matching_links(before, filters), matching_links(added, filters))
     found = entry.value.directory.answer(filters)
     if not out.is_empty() and not found.is_empty() { out.push(',') }
     out.extend(found)

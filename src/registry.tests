@@ -1,6 +1,6 @@
 import ./helpers { at, from_port }
 import ./link_file
-import ./registration { Lifetime, Terms }
+import ./registration { Lifetime, Name, Terms }
 
 const no_file = Directory([])
 
