@@ -66,3 +66,8 @@ pub fn Registration.refreshed(
 }
 
 pub fn Registration.is_live(self, now: MonotonicTime) -> Bool { now < @ends }
+
+// This is none once the registration has ended.
+pub spec fn Registration.as_of(self, time: MonotonicTime) -> Registration? {
+  if time < @ends { self } else { none }
+}

@@ -21,15 +21,69 @@ spec fn size_of(entries: [Entry<Text, Registration>]) -> Int {
   entries.sum(entry => entry.value.directory.link_bytes)
 }
 
-pub fn Registry.new() -> Registry { Registry { devices: SortedMap.new(), link_bytes: 0 } }
+// The registration that's in force under this name at this time.
+pub spec fn Registry.in_force(self, name: Text, time: MonotonicTime) -> Registration? {
+  (try @devices.value_of(name)).as_of(time)
+}
+
+// All those that are in force, in byte order of their names.
+pub spec fn Registry.all_in_force(self, time: MonotonicTime) -> [Registration] {
+  claim every registration in result { @in_force(registration.name, time) == registration }
+  claim every name: Text {
+    if @in_force(name, time) is some(registration) { result.has(registration) }
+  }
+
+  claim every i in 1..result.size { result[i - 1].name < result[i].name }
+
+  proof @devices.is_ascending_when_valid()
+
+  unended(@devices.entries(), time)
+}
+
+spec fn unended(entries: [Entry<Text, Registration>], time: MonotonicTime) -> [Registration] {
+  entries.filter(entry => time < entry.value.ends).map(entry => entry.value)
+}
+
+// What has ended, or is being replaced, takes no room.
+pub spec fn Registry.would_fit(self, added: Registration, now: MonotonicTime) -> Bool {
+  replaced = @in_force(added.name, now)
+  all = @all_in_force(now)
+  all.size + (if replaced is none { 1 } else { 0 }) <= 10_000
+    and all.sum(each => each.directory.link_bytes)
+        - (replaced?.directory.link_bytes else 0)
+        + added.directory.link_bytes
+      <= (4 << 20) + 1
+}
+
+pub fn Registry.new() -> Registry {
+  claim every time: MonotonicTime { result.all_in_force(time).is_empty() }
+
+  Registry { devices: SortedMap.new(), link_bytes: 0 }
+}
 
 pub fn Registry.find(self, name: Text, now: MonotonicTime) -> read Registration? {
+  claim result == @in_force(name, now)
+  claim if result is some(found) { found.name == name }
+
   registration = try @devices.get(name)
   if registration.is_live(now) { registration } else { none }
 }
 
 // Replaces any registration that has the same name.
 pub fn Registry.put(edit self, take registration: Registration, now: MonotonicTime) fails Refusal {
+  claim if (old self).would_fit(old registration, now) { succeeds } else { fails :no_room }
+  claim every name: Text, later: MonotonicTime {
+    if later >= now {
+      @in_force(name, later)
+        == if fails or name != (old registration).name {
+          (old self).in_force(name, later)
+        } else {
+          (old registration).as_of(later)
+        }
+    }
+  }
+
+  proof @devices.size_counts_entries()
   if not @has_room_for(registration) {
     @remove_ended(now)
     if not @has_room_for(registration) { fail :no_room }
@@ -41,6 +95,10 @@ pub fn Registry.put(edit self, take registration: Registration, now: MonotonicTi
 }
 
 pub fn Registry.remove(edit self, name: Text) {
+  claim every other: Text {
+    @devices.value_of(other) == if other == name { none } else { (old @devices).value_of(other) }
+  }
+
   if @devices.remove(name) is some(removed) { @link_bytes -= removed.directory.link_bytes }
 }
 
@@ -52,6 +110,10 @@ fn Registry.has_room_for(self, registration: Registration) -> Bool {
 }
 
 fn Registry.remove_ended(edit self, now: MonotonicTime) {
+  claim every name: Text { @devices.value_of(name) == (old self).in_force(name, now) }
+  claim @devices.size == (old self).all_in_force(now).size by { @devices.size_counts_entries() }
+  claim @link_bytes == (old self).all_in_force(now).sum(each => each.directory.link_bytes)
+
   @devices.retain((_, registration) => registration.is_live(now))
   @link_bytes = 0
   spec entries = @devices.entries()
@@ -64,18 +126,17 @@ fn Registry.remove_ended(edit self, now: MonotonicTime) {
   }
 }
 
-spec fn live_links(entries: [Entry<Text, Registration>], now: MonotonicTime) -> [Link] {
+spec fn links_of(registrations: [Registration]) -> [Link] {
   claim every link in result { is_valid_link(link) }
 
-  last = entries.last() else return []
-  live_links(entries[..entries.size - 1], now)
-    + if now < last.value.ends { last.value.directory.links() } else { [] }
+  last = registrations.last() else return []
+  links_of(registrations[..registrations.size - 1]) + last.directory.links()
 }
 
 // Returns the links that meet every filter: the file's, and then the devices' in order of name.
 pub fn Registry.answer(self, file: Directory, filters: [Filter], now: MonotonicTime) -> List<u8> {
   spec entries = @devices.entries()
-  spec wanted = matching_links(file.links() + live_links(entries, now), filters)
+  spec wanted = matching_links(file.links() + links_of(@all_in_force(now)), filters)
   claim result == answer_bytes(wanted) and result.size <= (8 << 20) + 1
 
   // A caller that splits the answer at its commas gets just those links.
@@ -87,19 +148,22 @@ pub fn Registry.answer(self, file: Directory, filters: [Filter], now: MonotonicT
   for at, entry in @devices.iter() {
     invariant at <= entries.size and _rest.entries() == entries[at..]
     invariant out
-      == answer_bytes(matching_links(file.links() + live_links(entries[..at], now), filters))
+      == answer_bytes(matching_links(file.links() + links_of(unended(entries[..at], now)), filters))
     invariant out.size <= (4 << 20) + size_of(entries[..at])
 
+    prove unended(entries[..at + 1], now)
+      == unended(entries[..at], now) + if now < entry.value.ends { [entry.value] } else { [] }
     if not entry.value.is_live(now) { continue }
-    spec before = file.links() + live_links(entries[..at], now)
+    spec before = file.links() + links_of(unended(entries[..at], now))
     spec added = entry.value.directory.links()
-    prove file.links() + live_links(entries[..at + 1], now) == before + added
+    prove file.links() + links_of(unended(entries[..at + 1], now)) == before + added
     prove matching_links(before + added, filters)
       == matching_links(before, filters) + matching_links(added, filters)
     proof link_format.answers_join(matching_links(before, filters), matching_links(added, filters))
     found = entry.value.directory.answer(filters)
     if not out.is_empty() and not found.is_empty() { out.push(',') }
     out.extend(found)
+    prove out == answer_bytes(matching_links(before + added, filters))
   }
 
   out
