@@ -1,6 +1,7 @@
 // Reads a request to register, refresh or leave.
 import ./address { Base }
 import ./coap { Code, Message }
+import ./protocol
 import ./registration { Lifetime, Name, Terms }
 import ./replies { Refusal }
 
@@ -9,6 +10,15 @@ pub type Action = register(payload: Text, terms: Terms) | refresh(terms: Terms) 
 pub data Change { name: Name, action: Action }
 
 pub fn Change.from_request(request: Message) -> Change fails Refusal {
+  claim if succeeds {
+    match result.action {
+      :register(payload, _) =>
+        protocol.asks_to_register(request, result.name) and payload.bytes == request.payload
+      :refresh(_) => protocol.asks_to_refresh(request, result.name)
+      :leave => protocol.asks_to_leave(request, result.name)
+    }
+  }
+
   method = request.header.code
   match request.values(:uri_path) {
     ["rd"] if method == Code.post.number => read_registration(request)
@@ -50,6 +60,8 @@ fn allow_parameters(request: Message, keys: [Str]) fails Refusal {
 
 // Returns the value of `key=value` in the query, or none if it isn't there.
 fn parameter(request: Message, key: [u8]) -> List<u8>? fails Refusal {
+  claim if succeeds and result is some(value) { protocol.gives(request, key, value) }
+
   found = request.queries().filter(query => query.cut('=').0 == key)
   if found.size > 1 { fail :repeated_parameter }
   query = try found.first()

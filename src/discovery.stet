@@ -56,6 +56,15 @@ pub fn outcome_of(
       and protocol.has_options_for(reply.options, request, registry.answer(file, filters, now))
   }
 
+  // Just the requests under /rd are passed on, so no lookup can change anything.
+  claim if result is :for_registry(passed) {
+    coap.decode(datagram) returns request
+      and passed == request
+      and protocol.is_for_registry(request)
+  } else {
+    not (coap.decode(datagram) returns request and protocol.is_for_registry(request))
+  }
+
   // A caller can match every reply but a reset to its request.
   claim if result is :reply(reply) and reply.header.kind is not :reset {
     coap.decode(datagram) returns request and protocol.is_reply_to(reply, request)
@@ -81,6 +90,8 @@ pub fn outcome_of(
 }
 
 fn is_under_rd(request: Message) -> Bool {
+  claim result == (wire.values(request, 11) is ["rd", ..])
+
   request.options.first_where(option => option.number == OptionName.uri_path.number) is some(first)
     and first.value == "rd"
 }
@@ -169,6 +180,8 @@ fn refusal_of(request: Message) -> Refusal? {
 
 // These refusals apply to every path.
 fn refusal_of_options(request: Message) -> Refusal? {
+  claim (result is none) == protocol.has_acceptable_options(request)
+
   if request.has_bad_option() { return :bad_option }
   if request.has(:proxy_uri) or request.has(:proxy_scheme) { return :proxy_request }
   none

@@ -20,7 +20,11 @@ pub spec fn asks_for_links(request: Message) -> Bool {
   request.header.code == 0x01
     and has_lookup_path(request)
     and (wire.number_in(request, 17) else 40) == 40
-    and (every option in request.options { option.number is not 35 | 39 })
+    and has_acceptable_options(request)
+}
+
+pub spec fn has_acceptable_options(request: Message) -> Bool {
+  (every option in request.options { option.number is not 35 | 39 })
     and has_supported_options(request)
 }
 
@@ -93,4 +97,33 @@ pub spec fn is_reply_to(reply: Message, request: Message) -> Bool {
     and reply.token == request.token
     and (request.header.kind, reply.header.kind) is (:confirmable, :acknowledgment)
       | (:non_confirmable, :non_confirmable)
+}
+
+// ## Registering
+
+pub spec fn is_for_registry(request: Message) -> Bool {
+  request.header.kind is :confirmable | :non_confirmable
+    and 0x01 <= request.header.code <= 0x1f
+    and wire.values(request, 11) is ["rd", ..]
+    and has_acceptable_options(request)
+}
+
+pub spec fn asks_to_register(request: Message, name: [u8]) -> Bool {
+  request.header.code == 0x02 and wire.values(request, 11) == ["rd"] and gives(request, "ep", name)
+}
+
+pub spec fn asks_to_refresh(request: Message, name: [u8]) -> Bool {
+  request.header.code == 0x02 and has_path_of(request, name) and request.payload.is_empty()
+}
+
+pub spec fn asks_to_leave(request: Message, name: [u8]) -> Bool {
+  request.header.code == 0x04 and has_path_of(request, name)
+}
+
+spec fn has_path_of(request: Message, name: [u8]) -> Bool {
+  wire.values(request, 11) is ["rd", last] and last == name
+}
+
+pub spec fn gives(request: Message, key: [u8], value: [u8]) -> Bool {
+  any query in queries(request) { query == key + ['='] + value }
 }

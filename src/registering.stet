@@ -2,6 +2,7 @@
 import addr { Endpoint }
 import ./change { Change }
 import ./coap { Message, Option, OptionName }
+import ./protocol
 import ./registration { Name, Registration }
 import ./registry { Registry }
 import ./replies { Refusal, Response }
@@ -13,6 +14,30 @@ pub fn reply_to(
   now: MonotonicTime,
 ) -> Message {
   claim terminates
+  claim if protocol.is_for_registry(request) { protocol.is_reply_to(result, request) }
+
+  // Nothing about a device changes, now or later, unless the request names it and is accepted.
+  claim every name: Text, later: MonotonicTime {
+    if later >= now and registry.in_force(name, later) != (old registry).in_force(name, later) {
+      (result.header.code == 0x41 and protocol.asks_to_register(request, name))
+        or (result.header.code == 0x44 and protocol.asks_to_refresh(request, name))
+        or (result.header.code == 0x42 and protocol.asks_to_leave(request, name))
+    }
+  }
+
+  // A device is told that it has registered, refreshed or left only if it has.
+  claim if result.header.code < 0x80 {
+    Change.from_request(request) returns change and match change.action {
+      :register(payload, terms) => result.header.code == 0x41
+        and Registration(change.name, payload, terms, sender, now) returns accepted
+        and registry.in_force(change.name, now) == accepted.as_of(now)
+      :refresh(terms) => result.header.code == 0x44
+        and (old registry).in_force(change.name, now) is some(current)
+        and current.refreshed(terms, sender, now) returns accepted
+        and registry.in_force(change.name, now) == accepted.as_of(now)
+      :leave => result.header.code == 0x42 and registry.in_force(change.name, now) is none
+    }
+  }
 
   response = apply(edit registry, Change.from_request(request), sender, now) catch refusal {
     refusal.response()

@@ -38,6 +38,19 @@ pub fn Registration.new(
   sender: Endpoint,
   now: MonotonicTime,
 ) -> Registration fails Refusal {
+  claim if succeeds {
+    result.name == name
+      and result.payload == payload
+      and result.terms == terms
+      and result.ends == now + Duration.from_seconds(terms.lifetime else 90_000)
+  }
+
+  // Its links are the payload's, in order, and each says whose it is.
+  claim if succeeds {
+    link_file.parse(payload, terms.base else Base.of_sender(sender)) returns written
+      and are_named_copies(result.directory.links(), written, name)
+  }
+
   base = terms.base else (Base.of_sender(sender) catch _ { fail :bad_base })
   links = read_links(name, payload, base)
   directory = Directory(links) catch _ { fail :no_room }
@@ -45,7 +58,21 @@ pub fn Registration.new(
   Registration { name, payload, terms, ends, directory }
 }
 
+// No device can pass a link off as another's, since its last attribute is its only `ep`.
+spec fn are_named_copies(links: [Link], written: [Link], name: Name) -> Bool {
+  links.size == written.size and every i in 0..links.size {
+    links[i].address == written[i].address
+      and links[i].attributes
+        == written[i].attributes + [Attribute { name: "ep", value: :quoted(name.bytes) }]
+      and every attribute in written[i].attributes { attribute.name != "ep" }
+  }
+}
+
 fn read_links(name: Name, payload: Str, base: Base) -> List<Link> fails Refusal {
+  claim if succeeds {
+    link_file.parse(payload, base) returns written and are_named_copies(result, written, name)
+  }
+
   links = link_file.parse(payload, base) catch _ { fail :bad_links }
   if links.any(link => link.attributes.any(attribute => attribute.name == "ep")) {
     fail :ep_attribute
@@ -61,6 +88,15 @@ pub fn Registration.refreshed(
   sender: Endpoint,
   now: MonotonicTime,
 ) -> Registration fails Refusal {
+  // It's as if the device had registered again, with the last base and lifetime that it gave.
+  claim if succeeds {
+    Registration(@name, @payload, result.terms, sender, now) returns again
+      and result == again
+      and result.terms.base == (if given.base is none { @terms.base } else { given.base })
+      and result.terms.lifetime
+        == (if given.lifetime is none { @terms.lifetime } else { given.lifetime })
+  }
+
   terms = Terms { base: given.base else @terms.base, lifetime: given.lifetime else @terms.lifetime }
   Registration(@name, @payload, terms, sender, now)
 }
