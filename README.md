@@ -1,6 +1,6 @@
 # Small Device Resource Finder
 
-A CoAP discovery server for small devices. It loads link descriptions from a file, resolves their addresses, and answers `GET /.well-known/core` over UDP with the links that meet the caller's filters. A long answer comes in numbered blocks, and the server remembers nothing about who asked.
+A CoAP discovery server for small devices. It loads link descriptions from a file, lets devices register their own, resolves their addresses, and answers `GET /.well-known/core` over UDP with the links that meet the caller's filters. A long answer comes in numbered blocks, and the server remembers nothing about who asked. `GET /rd-lookup/res` gives the same answers.
 
 ## Running it
 
@@ -18,7 +18,7 @@ Then point a CoAP client at `coap://127.0.0.1/.well-known/core?rt=light*&if=sens
 
 That prints `<coap://[2001:db8::1]/sensors/light>;rt="light-lux";if="sensor"`.
 
-It answers anyone who can reach it, so keep it on a network that you trust. SIGTERM stops it. It exits with 2 for a bad option or file, and with 1 if it can't listen.
+Anyone who can reach it can look links up, and replace or end any registration, so keep it on a network that you trust. SIGTERM stops it. It exits with 2 for a bad option or file, and with 1 if it can't listen.
 
 ## The links file
 
@@ -28,6 +28,38 @@ It's in link-format (RFC 6690), with `#` comments, and whitespace will do in pla
     <state>;rt="light dimmer";title="Hall, north; by the stairs"
 
 The server loads the file again within a few seconds of a change, or at once on SIGHUP. Replace it by renaming a new one over it, so that it's never read half written. If the new file is invalid, the reason is logged and the old links stay in use.
+
+## Registering
+
+A device signs itself in, much as in RFC 9176. This registers a fan for a minute, and then finds it:
+
+    python3 - <<'END'
+    import socket
+    s = socket.socket(type=socket.SOCK_DGRAM)
+    s.connect(("127.0.0.1", 5683))
+    s.send(b"\x40\x02\0\2\xb2rd\x46ep=fan\x05lt=60\xff</on>;rt=fan")
+    assert s.recv(1500)[1] == 0x41  # 2.01
+    s.send(b"\x40\x01\0\3\xb9rd-lookup\x03res\x46ep=fan")
+    print(s.recv(1500).rpartition(b"\xff")[2].decode())
+    END
+
+That prints `<coap://127.0.0.1:PORT/on>;rt=fan;ep="fan"`, with the port that it sent from.
+
+| Request | Reply | What it does |
+|-|-|-|
+| `POST /rd?ep=NAME`, with links | 2.01 | Registers them, in place of any under that name |
+| `POST /rd/NAME` | 2.04, or 4.04 if it isn't registered | Starts the lifetime again |
+| `DELETE /rd/NAME` | 2.02 | Ends the registration, if there is one |
+
+- NAME is 1 to 63 ASCII letters, digits and `-._:`, and begins with a letter or a digit. Case matters.
+- Either POST may give `lt`, a lifetime of 1 to 4294967295 seconds, and `base`, which is like an `@base`. A refresh keeps the last ones given. If none was, the lifetime is 90000, and the base is the latest sender's address. Relative addresses and anchors follow the base.
+- The links are written as in the file, but with no `@base` line and no `ep` attribute, and have to fit one datagram.
+- A bad name, parameter or payload gets 4.00 with a reason, and links with a Content-Format other than 40 get 4.15.
+- There's room for 10,000 registrations and 4 MiB of their links. A request that would go over gets 5.03, and nobody is evicted.
+
+An answer has the file's links, and then the devices' in byte order of their names. A reload keeps registrations. A restart forgets them, so a device should register again when a refresh gets 4.04.
+
+10,000 ordinary registrations in a row took under a second beside a full file. The worst payloads that were tried took 6 s or about 200 MB.
 
 ## Filters
 
@@ -50,14 +82,16 @@ Each block is worked out afresh, which takes about 1.5 ms for 10,000 links.
 
 The proofs assume the claims of Stet's own libraries, and that memory and time don't run out.
 
-- **Filters.** Each part of a query that isn't empty becomes the one filter that it spells. An answer has exactly the loaded links that meet every filter, in order.
-- **Requests.** A valid request gets content if its block exists, and 4.00 if it doesn't. No other datagram gets content. Every reply but a reset has its request's id and token. What an invalid request gets in place of content is only tested.
+- **Filters.** Each part of a query that isn't empty becomes the one filter that it spells. An answer has exactly the links that meet every filter: the file's, and then those of each registration whose lifetime isn't up, in the order above.
+- **Requests.** A valid lookup gets content if its block exists, and 4.00 if it doesn't. No other datagram gets content. Every reply but a reset has its request's id and token. What an invalid request gets in place of content is only tested.
 - **Blocks.** A reply with content has the requested block of that answer and the answer's tag, and has no more of it than the caller asked for. If the caller asked for blocks or needs them, its Block2 says which one it is and whether more follow, and its Size2 is the whole answer's size. Consecutive blocks with the same tag join into exactly the full answer, even if their sizes differ. That assumes that two versions of an answer don't share a tag, which someone who writes the links could make them do on purpose. That the tag is the first 64 bits of their SHA-256 is only tested.
-- **What's sent.** A datagram is decoded just if it has the layout of RFC 7252, as src/wire.stet states it. Its reply depends only on it and the current links, and is handed to the socket once, in that layout, for its sender. Nothing else is sent over UDP. Receiving, with its limit of 1,500 bytes, is only tested.
-- **Commas and semicolons.** Every loaded link is written in link-format. A caller that splits an answer at the commas outside quotes and angle brackets gets exactly the matching links, and splitting one at its semicolons gives exactly its address and its attributes.
+- **Registering.** A request changes only the device that it names, and only if it gets 2.01, 2.04 or 2.02. After 2.01, the device's links are what its payload reads as, each ending with its one `ep`, until its lifetime is up on the monotonic clock. Only a device that's still registered gets 2.04, and then it's as if it had registered again with the last `base` and `lt` that it gave. After 2.02 it has no links. These are only tested: which requests are accepted, reading `lt` and `base` from the query, spelling a sender's address, and that a reload keeps registrations.
+- **Room.** There are never more than 10,000 registrations or 4 MiB of their links. The registry takes one just if it fits, not counting what has ended or is being replaced. That the refusal is sent as 5.03 is only tested.
+- **What's sent.** A datagram is decoded just if it has the layout of RFC 7252, as src/wire.stet states it. Unless it's a request under `/rd`, it changes nothing, and its reply depends only on it, the links and the time. A reply is handed to the socket once, in that layout, for its sender. Nothing else is sent over UDP. Receiving, with its limit of 1,500 bytes, is only tested.
+- **Commas and semicolons.** Every loaded or registered link is written in link-format. A caller that splits an answer at the commas outside quotes and angle brackets gets exactly the matching links, and splitting one at its semicolons gives exactly its address and its attributes.
 - **Reading links.** A quoted value with no control characters is read whole, if it's quoted as the server writes one. A whole answer of up to 4 MiB loads as the same links, if resolving their addresses and anchors again would change nothing. What a file with comments, whitespace, upper-case names or `@base` lines loads as is only tested, apart from the next point.
-- **Addresses.** Every loaded address and anchor has a scheme, a host if the scheme is one of CoAP's, and no space, quote or angle bracket. A link's address is the one in its brackets, resolved against a base as Stet's url library defines RFC 3986, so a path never leads to another host. An address or a base is refused if its path, query or fragment needs percent-encoding. It's only tested that the base is the latest `@base`, that an anchor is resolved the same way, and that the result needs no percent-encoding.
-- **Bad input.** Parsing a file, working out the reply to any datagram, and encoding it never panic and always finish. The parser counts each link and attribute before it keeps it, and never keeps more than 4 MiB of them as they'd be sent. The memory and time that this takes are only tested.
+- **Addresses.** Every loaded or registered address and anchor has a scheme, a host if the scheme is one of CoAP's, and no space, quote or angle bracket. A link's address is the one in its brackets, resolved against a base as Stet's url library defines RFC 3986, so a path never leads to another host. An address or a base is refused if its path, query or fragment needs percent-encoding. It's only tested that the base is the latest `@base` or the device's, that an anchor is resolved the same way, and that the result needs no percent-encoding.
+- **Bad input.** Parsing a file, working out the reply to any datagram, and encoding it never panic and always finish. The one panic that's left out is a library's for a map of 2^48 entries, which the limit of 10,000 rules out. The parser counts each link and attribute before it keeps it, and never keeps more than 4 MiB of them as they'd be sent. The memory and time that this takes are only tested.
 
 ## What's checked as a file loads
 
@@ -68,5 +102,6 @@ The limits in NOTES.md on the size of the file, of each address and of the bases
 - Resolving addresses: on examples from RFC 3986, on every short path against a separate model, and with every byte in each part of an address.
 - Reading whole files, with random devices, comments, line endings and missing commas, against the links that were written in them.
 - The layout of CoAP messages against examples from RFC 7252, and how each invalid request is refused or ignored.
-- Reloads, restarts, callers at the same time and the largest datagram, on a simulated network.
-- The built server over real UDP, by test/run.py: random queries against a separate model, damaged datagrams, the largest datagram and file, the exit codes, and the memory that a reload of each kind of oversized file takes.
+- Random runs of registering, refreshing, leaving and waiting, against a separate model.
+- Reloads, restarts, changes of the date, callers and devices at the same time and the largest datagram, on a simulated network.
+- The built server over real UDP, by test/run.py: random queries against a separate model, damaged datagrams, the largest datagram, file and registry, IPv6 senders, the exit codes, and the memory that a reload of each kind of oversized file takes.
