@@ -42,6 +42,9 @@ shared type Links { file: Frozen<Directory>, registry: Registry }
 
 Links is Current {
   fn outcome_of(self, datagram: [u8], now: MonotonicTime) -> Outcome {
+    // This ties what's sent to discovery's claims.
+    claim result == discovery.outcome_of(@file.value, @registry, datagram, now)
+
     discovery.outcome_of(@file.value, @registry, datagram, now)
   }
 
@@ -49,6 +52,9 @@ Links is Current {
     // A panic here would end the server. The exception is for a map's 2^48th entry, and a Registry
     // claims to have at most 10,000.
     claim never panics except [sorted.SortedMap.count_one_more]
+    claim registering.reply_to.calls.size == 1
+      and last registering.reply_to(_, request, sender, now) returned reply
+      and result == reply
 
     registering.reply_to(edit @registry, request, sender, now)
   }
