@@ -1,7 +1,7 @@
 # Notes
 
 ## Open questions
-- **Should a late copy of a request be recognized?** Message ids aren't remembered, so each copy is carried out as it arrives. If the network delays a copy of a registration until after the device has left or sent newer links, it registers the old links again, and a late `DELETE` ends a newer registration. Stopping that means remembering each sender's recent ids (RFC 7252, section 4.5), which could lose the request of a device that restarts and reuses one.
+- **Is it right to refuse the labels `href` and a relative `anchor`?** The ticket makes every other parameter a label, but these clash with rules 2 and 4. A filter on `href` sees the link's address, so it could never find such a label, and an anchor is an address, so it has to be absolute. Both get 4.00 for now. An absolute `anchor` is taken.
 
 ## Rules that must always hold
 1. Blocks that carry the same version tag join into exactly the full answer, whatever sizes I ask for, and even if the links change, devices come and go, or the server restarts meanwhile.
@@ -12,6 +12,7 @@
 6. No datagram and no bad edit of the links file stops a running server.
 7. I find a device's latest accepted links from the moment it's told so until it leaves or its lifetime is up, and never afterward. Only a restart forgets them sooner.
 8. A request changes only the device that it names. A refused one changes nothing, not even a lifetime.
+9. A device's labels are on its links alone, and stay until it registers again, leaves or its lifetime is up.
 
 ## Other rules
 - The network and all who write links are trusted. So there's no cache, rate limit or multicast, and a version tag has no secret key.
@@ -36,8 +37,11 @@
 
 ### Registrations
 - A sender's base is `coap://`, its address, and its port unless that's 5683. IPv4 is dotted, even on an IPv6 socket. IPv6 is in brackets, in the form of RFC 5952, with no zone.
-- The 4 MiB of registered links are counted as a lookup sends them: resolved, with their `ep` and the commas between them. A registration with no links still counts toward the 10,000.
-- A parameter's name is in lower case, so `EP` is unknown. A refresh takes only `lt` and `base`, and a `DELETE` takes none. `lt` may have leading zeros.
+- The 4 MiB of registered links are counted as a lookup sends them: resolved, with their labels, their `ep` and the commas between them. So a label counts once for each link that gets it, with its quotes and backslashes. A registration with no links still counts toward the 10,000.
+- A parameter's name is in lower case, so `EP` is a bad label. A refresh takes only `lt` and `base`, and a `DELETE` takes none. `lt` may have leading zeros.
+- A label's value is all that follows the first `=`. It may not have a tab, though a quoted value in a link may. Like any part of a query, a label of over 255 bytes gets 4.02.
+- A label is checked even if no link would get it. A link's own attribute keeps a label off even if it has no value.
+- An `anchor` label is sent as any absolute anchor is, so `COAP://Hub/a/../b` becomes `coap://hub/b`.
 - A bad name in a path is 4.00, even for a `DELETE`, and so is the empty one in `/rd/`. A longer path is 4.04.
 - If a request has several faults, the first of these applies: 4.02, 5.05, 4.05, 4.15, 4.00, 4.04 for a name that isn't registered, 5.03.
 - Only a registration's first Content-Format counts. That of a refresh or a `DELETE` is ignored, as are a `DELETE`'s payload, and an Accept or a Block2 in any of the three.

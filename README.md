@@ -59,6 +59,8 @@ That prints `<coap://127.0.0.1:PORT/on>;rt=fan;ep="fan"`, with the port that it 
 
 An answer has the file's links, and then the devices' in byte order of their names. A reload keeps registrations. A restart forgets them, so a device should register again when a refresh gets 4.04.
 
+Message ids aren't remembered, so each copy of a request is carried out as it arrives. If the network delays a copy of a registration until after the device has left or registered again, it brings the old registration back, and a late copy of a `DELETE` ends a newer one.
+
 10,000 ordinary registrations in a row took under a second beside a full file. The worst payloads that were tried took 6 s or about 200 MB.
 
 ## Filters
