@@ -22,6 +22,10 @@ pub table Refusal      | code: Code              | reason: Str {
   bad_name             | :bad_request            | "bad name"
   bad_lifetime         | :bad_request            | "bad lt"
   bad_base             | :bad_request            | "bad base"
+  bad_label_name       | :bad_request            | "bad label name"
+  bad_label_value      | :bad_request            | "bad label value"
+  reserved_label       | :bad_request            | "label name is reserved"
+  bad_anchor           | :bad_request            | "anchor must be absolute"
   bad_links            | :bad_request            | "bad links"
   ep_attribute         | :bad_request            | "links can't have ep"
   refresh_with_payload | :bad_request            | "a refresh has no payload"
