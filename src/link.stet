@@ -35,6 +35,8 @@ pub fn Attribute.written(self) -> List<u8> {
   }
 }
 
+pub fn Link.has(self, name: Str) -> Bool { @attributes.any(attribute => attribute.name == name) }
+
 pub fn Link.written(self) -> List<u8> {
   claim result == link_format.link_bytes(self)
 

@@ -29,7 +29,7 @@ pub fn reply_to(
   claim if result.header.code < 0x80 {
     Change.from_request(request) returns change and match change.action {
       :register(payload, terms) => result.header.code == 0x41
-        and Registration(change.name, payload, terms, sender, now) returns accepted
+        and Registration(change.name, payload, [], terms, sender, now) returns accepted
         and registry.in_force(change.name, now) == accepted.as_of(now)
       :refresh(terms) => result.header.code == 0x44
         and (old registry).in_force(change.name, now) is some(current)
@@ -50,7 +50,7 @@ fn apply(edit registry: Registry, change: Change, sender: Endpoint, now: Monoton
     fails Refusal {
   match change.action {
     :register(payload, terms) => {
-      registry.put(Registration(change.name, payload, terms, sender, now), now)
+      registry.put(Registration(change.name, payload, [], terms, sender, now), now)
       Response { code: :created, options: location_of(change.name) }
     }
     :refresh(terms) => {

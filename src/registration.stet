@@ -2,6 +2,7 @@
 import addr { Endpoint }
 import ./address { Base }
 import ./directory { Directory }
+import ./label { Label }
 import ./link { Attribute, Link }
 import ./link_file
 import ./replies { Refusal }
@@ -22,10 +23,11 @@ const default_lifetime = 90_000
 // What a device may give beside its name. Each is none if it wasn't given.
 pub data Terms { base: Base? = none, lifetime: Lifetime? = none }
 
-// The payload is kept so that its relative addresses can follow a new base.
+// The payload and the labels are kept so that the links can be made again with a new base.
 pub type Registration {
   pub readonly name: Name,
   pub readonly payload: Text,
+  pub readonly labels: List<Label>,
   pub readonly terms: Terms,
   pub readonly ends: MonotonicTime,
   pub readonly directory: Directory,
@@ -34,6 +36,7 @@ pub type Registration {
 pub fn Registration.new(
   name: Name,
   payload: Str,
+  labels: [Label],
   terms: Terms,
   sender: Endpoint,
   now: MonotonicTime,
@@ -41,45 +44,55 @@ pub fn Registration.new(
   claim if succeeds {
     result.name == name
       and result.payload == payload
+      and result.labels == labels
       and result.terms == terms
       and result.ends == now + Duration.from_seconds(terms.lifetime else 90_000)
   }
 
-  // Its links are the payload's, in order, and each says whose it is.
+  // Its links are the payload's, in order, and each has its labels and says whose it is.
   claim if succeeds {
     link_file.parse(payload, terms.base else Base.of_sender(sender)) returns written
-      and are_named_copies(result.directory.links(), written, name)
+      and are_named_copies(result.directory.links(), written, labels, name)
   }
 
   base = terms.base else (Base.of_sender(sender) catch _ { fail :bad_base })
-  links = read_links(name, payload, base)
+  links = read_links(name, payload, labels, base)
   directory = Directory(links) catch _ { fail :no_room }
   ends = now + Duration.from_seconds(terms.lifetime else default_lifetime)
-  Registration { name, payload, terms, ends, directory }
+  Registration { name, payload, labels, terms, ends, directory }
 }
 
 // No device can pass a link off as another's, since its last attribute is its only `ep`.
-spec fn are_named_copies(links: [Link], written: [Link], name: Name) -> Bool {
+spec fn are_named_copies(links: [Link], written: [Link], labels: [Label], name: Name) -> Bool {
   links.size == written.size and every i in 0..links.size {
     links[i].address == written[i].address
       and links[i].attributes
-        == written[i].attributes + [Attribute { name: "ep", value: :quoted(name.bytes) }]
+        == written[i].attributes
+          + labels_for(written[i], labels)
+          + [Attribute { name: "ep", value: :quoted(name.bytes) }]
       and every attribute in written[i].attributes { attribute.name != "ep" }
   }
 }
 
-fn read_links(name: Name, payload: Str, base: Base) -> List<Link> fails Refusal {
+spec fn labels_for(link: Link, labels: [Label]) -> [Attribute] {
+  labels
+    .filter(label => every own in link.attributes { own.name != label.attribute.name })
+    .map(label => label.attribute)
+}
+
+fn read_links(name: Name, payload: Str, labels: [Label], base: Base) -> List<Link> fails Refusal {
   claim if succeeds {
-    link_file.parse(payload, base) returns written and are_named_copies(result, written, name)
+    link_file.parse(payload, base) returns written
+      and are_named_copies(result, written, labels, name)
   }
 
   links = link_file.parse(payload, base) catch _ { fail :bad_links }
-  if links.any(link => link.attributes.any(attribute => attribute.name == "ep")) {
-    fail :ep_attribute
-  }
-
+  if links.any(link => link.has("ep")) { fail :ep_attribute }
   ep = Attribute { name: "ep", value: :quoted(name.bytes) }
-  links.map(link => Link { address: link.address, attributes: link.attributes + [ep] })
+  links.map(link => {
+    added = labels.filter(label => not link.has(label.attribute.name)).map(label => label.attribute)
+    Link { address: link.address, attributes: link.attributes + added + [ep] }
+  })
 }
 
 pub fn Registration.refreshed(
@@ -88,9 +101,10 @@ pub fn Registration.refreshed(
   sender: Endpoint,
   now: MonotonicTime,
 ) -> Registration fails Refusal {
-  // It's as if the device had registered again, with the last base and lifetime that it gave.
+  // It's as if the device had registered again, with the same labels, and the last base and
+  // lifetime that it gave.
   claim if succeeds {
-    Registration(@name, @payload, result.terms, sender, now) returns again
+    Registration(@name, @payload, @labels, result.terms, sender, now) returns again
       and result == again
       and result.terms.base == (if given.base is none { @terms.base } else { given.base })
       and result.terms.lifetime
@@ -98,7 +112,7 @@ pub fn Registration.refreshed(
   }
 
   terms = Terms { base: given.base else @terms.base, lifetime: given.lifetime else @terms.lifetime }
-  Registration(@name, @payload, terms, sender, now)
+  Registration(@name, @payload, @labels, terms, sender, now)
 }
 
 pub fn Registration.is_live(self, now: MonotonicTime) -> Bool { now < @ends }

@@ -14,8 +14,8 @@ test is_name {
   "aé"           => false
 }
 
-fn lamp(payload: Str, terms: Terms = Terms {}) -> Registration {
-  Registration("lamp", payload, terms, from_port(1), at(0s))
+fn lamp(payload: Str, terms: Terms = Terms {}, labels: [Label] = []) -> Registration {
+  Registration("lamp", payload, labels, terms, from_port(1), at(0s))
 }
 
 fn Registration.sent(self) -> Text { @directory.answer([]).utf8_lossy() }
@@ -24,6 +24,26 @@ test "each link is resolved, and ends with the device's name" {
   expect lamp("<on>;RT=light # hall\n<a:>;anchor=up", Terms { base: Base("coap://L/v1/") }).sent()
     == `<coap://l/v1/on>;rt=light;ep="lamp",<a:>;anchor="coap://l/v1/up";ep="lamp"`
   expect lamp("").sent() == ""
+}
+
+fn labeled_lamp(payload: Str) -> Registration {
+  lamp(payload, labels: [Label("room", "hall"), Label("floor", `"2"`)])
+}
+
+fn labeled(payload: Str) -> Text { labeled_lamp(payload).sent() }
+
+test labeled {
+  ""                        => ""
+  "<a:>;rt=x"               => `<a:>;rt=x;room="hall";floor="\"2\"";ep="lamp"`
+  "<a:>;rooms=x;t=room"     => `<a:>;rooms=x;t=room;room="hall";floor="\"2\"";ep="lamp"`
+  "<a:>;floor=1;room;floor" => `<a:>;floor=1;room;floor;ep="lamp"`
+  "<a:>;FLOOR=1,<b:>"       => `<a:>;floor=1;room="hall";ep="lamp",<b:>;room="hall";floor="\"2\"";ep="lamp"`
+}
+
+test "a refresh keeps the labels, and adds them only once" {
+  moved = labeled_lamp("<on>;floor").refreshed(Terms {}, from_port(2), at(1s))
+  again = moved.refreshed(Terms { base: Base("coap://h") }, from_port(2), at(2s))
+  expect again.sent() == `<coap://h/on>;floor;room="hall";ep="lamp"`
 }
 
 test "a payload may not be invalid, set its base or name a device" {

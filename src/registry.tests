@@ -5,7 +5,7 @@ import ./registration { Lifetime, Name, Terms }
 const no_file = Directory([])
 
 fn device(name: Name, payload: Str, lifetime: Lifetime = 60) -> Registration {
-  Registration(name, payload, Terms { lifetime }, from_port(1), at(0s))
+  Registration(name, payload, [], Terms { lifetime }, from_port(1), at(0s))
 }
 
 test "an answer has the file's links, and then the devices' in byte order of their names" {
