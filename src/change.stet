@@ -1,18 +1,22 @@
 // Reads a request to register, refresh or leave.
 import ./address { Base }
 import ./coap { Code, Message }
+import ./label { Label }
 import ./protocol
 import ./registration { Lifetime, Name, Terms }
 import ./replies { Refusal }
 
-pub type Action = register(payload: Text, terms: Terms) | refresh(terms: Terms) | leave
+pub type Action =
+  | register(payload: Text, labels: List<Label>, terms: Terms)
+  | refresh(terms: Terms)
+  | leave
 
 pub data Change { name: Name, action: Action }
 
 pub fn Change.from_request(request: Message) -> Change fails Refusal {
   claim if succeeds {
     match result.action {
-      :register(payload, _) =>
+      :register(payload, _, _) =>
         protocol.asks_to_register(request, result.name) and payload.bytes == request.payload
       :refresh(_) => protocol.asks_to_refresh(request, result.name)
       :leave => protocol.asks_to_leave(request, result.name)
@@ -35,10 +39,10 @@ fn read_registration(request: Message) -> Change fails Refusal {
     fail :wrong_content_format
   }
 
-  allow_parameters(request, ["ep", "base", "lt"])
   name = read_name(parameter(request, "ep") else fail :no_name)
   terms = read_terms(request)
-  Change { name, action: :register(request.payload.utf8() else fail :bad_links, terms) }
+  labels = read_labels(request)
+  Change { name, action: :register(request.payload.utf8() else fail :bad_links, labels, terms) }
 }
 
 fn read_refresh(request: Message, name: [u8]) -> Change fails Refusal {
@@ -77,6 +81,17 @@ fn read_terms(request: Message) -> Terms fails Refusal {
     base: parameter(request, "base").map(value => read_base(value)),
     lifetime: parameter(request, "lt").map(value => read_lifetime(value)),
   }
+}
+
+fn read_labels(request: Message) -> List<Label> fails Refusal {
+  var labels = List<Label>()
+  for query in request.queries().filter(query => query.cut('=').0 is not "ep" | "base" | "lt") {
+    (name, value) = query.cut('=')
+    if labels.any(earlier => earlier.attribute.name.bytes == name) { fail :repeated_parameter }
+    labels.push(Label(name, value else fail :no_value))
+  }
+
+  labels
 }
 
 fn read_base(bytes: [u8]) -> Base fails Refusal {

@@ -8,11 +8,17 @@ fn change_for(line: Str, payload: [u8] = []) -> Change {
 test "a device may register, refresh or leave" {
   terms = Terms { base: Base("coap://h/a=b"), lifetime: 4_294_967_295 }
   expect change_for("POST /rd?lt=4294967295&&ep=Lamp&base=coap://h/a=b", "<a>")
-    == Change { name: "Lamp", action: :register("<a>", terms) }
-  expect change_for("POST /rd?ep=a") == Change { name: "a", action: :register("", Terms {}) }
+    == Change { name: "Lamp", action: :register("<a>", [], terms) }
+  expect change_for("POST /rd?ep=a") == Change { name: "a", action: :register("", [], Terms {}) }
   expect change_for("POST /rd/a?lt={"0".repeat(30)}1")
     == Change { name: "a", action: :refresh(Terms { lifetime: 1 }) }
   expect change_for("DELETE /rd/a?", "ignored") == Change { name: "a", action: :leave }
+}
+
+test "a registration's other parameters are its labels, in order" {
+  labels: List<Label> = [Label("z", "a=b"), Label("eps", "x"), Label("d", "x")]
+  expect change_for("POST /rd?z=a=b&ep=a&&eps=x&lt=1&d=x").action
+    == :register("", labels, Terms { lifetime: 1 })
 }
 
 fn refusal_for(line: Str) -> Refusal? {
@@ -34,8 +40,16 @@ test refusal_for {
   "POST /rd?ep=a&ep=a"             => :repeated_parameter
   "POST /rd/a?lt=1&lt=1"           => :repeated_parameter
   "POST /rd/a?base=a://h&base"     => :repeated_parameter
-  "POST /rd?EP=a"                  => :unknown_parameter
-  "POST /rd?ep=a&=b"               => :unknown_parameter
+  "POST /rd?ep=a&d=1&e=1&d=1"      => :repeated_parameter
+  "POST /rd?EP=a"                  => :no_name
+  "POST /rd?ep=a&EP=a"             => :bad_label_name
+  "POST /rd?ep=a&=b"               => :bad_label_name
+  "POST /rd?ep=a&room"             => :no_value
+  "POST /rd?ep=a&room="            => :bad_label_value
+  "POST /rd?ep=a&href=a:b"         => :reserved_label
+  "POST /rd?ep=a&anchor=hall"      => :bad_anchor
+  "POST /rd/a?room=hall"           => :unknown_parameter
+  "DELETE /rd/a?room=hall"         => :unknown_parameter
   "POST /rd/a?ep=a"                => :unknown_parameter
   "DELETE /rd/a?lt=1"              => :unknown_parameter
   "POST /rd/a?lt="                 => :bad_lifetime

@@ -315,7 +315,7 @@ test "a refused request changes nothing, not even a lifetime" {
   with_lamp_and_fan(() => {
     before = look_up("")
     for query in ["", "?ep=..", "?ep=a&ep=b"] { expect code_for("POST /rd{query}") == 0x80 }
-    for bad in ["lt=0", "lt=4294967296", "base=/v3/", "room=hall"] {
+    for bad in ["lt=0", "lt=4294967296", "base=/v3/", "room="] {
       expect code_for("POST /rd?ep=lamp&{bad}") == 0x80
     }
 

@@ -28,8 +28,8 @@ pub fn reply_to(
   // A device is told that it has registered, refreshed or left only if it has.
   claim if result.header.code < 0x80 {
     Change.from_request(request) returns change and match change.action {
-      :register(payload, terms) => result.header.code == 0x41
-        and Registration(change.name, payload, [], terms, sender, now) returns accepted
+      :register(payload, labels, terms) => result.header.code == 0x41
+        and Registration(change.name, payload, labels, terms, sender, now) returns accepted
         and registry.in_force(change.name, now) == accepted.as_of(now)
       :refresh(terms) => result.header.code == 0x44
         and (old registry).in_force(change.name, now) is some(current)
@@ -49,8 +49,8 @@ pub fn reply_to(
 fn apply(edit registry: Registry, change: Change, sender: Endpoint, now: MonotonicTime) -> Response
     fails Refusal {
   match change.action {
-    :register(payload, terms) => {
-      registry.put(Registration(change.name, payload, [], terms, sender, now), now)
+    :register(payload, labels, terms) => {
+      registry.put(Registration(change.name, payload, labels, terms, sender, now), now)
       Response { code: :created, options: location_of(change.name) }
     }
     :refresh(terms) => {

@@ -19,13 +19,21 @@ table Device | text: Str {
   longer     | "lamp-2"
 }
 
-// `sent` has BASE and NAME where those go.
+// `sent` has BASE, LABELS and NAME where those go, and OTHERS for the labels other than `room`.
 table Payload | text: Str              | sent: Str {
   empty       | ""                     | ""
-  relative    | "</on>;RT=x"           | `<BASE/on>;rt=x;ep="NAME"`
-  two         | "<a:b>;anchor=up <c:>" | `<a:b>;anchor="BASE/up";ep="NAME",<c:>;ep="NAME"`
+  relative    | "</on>;RT=x"           | `<BASE/on>;rt=xLABELS;ep="NAME"`
+  two         | "<a:b>;anchor=up <c:>" | `<a:b>;anchor="BASE/up"LABELS;ep="NAME",<c:>LABELS;ep="NAME"`
+  own_room    | "<a:>;Room=yard <b:>"  | `<a:>;room=yardOTHERS;ep="NAME",<b:>LABELS;ep="NAME"`
   invalid     | "<a>,<b c>"            | ""
   with_ep     | "<a>;ep=lamp"          | ""
+}
+
+table Labels | query: Str          | sent: Str                 | others: Str {
+  unlabeled  | ""                  | ""                        | ""
+  hall       | "&room=hall"        | `;room="hall"`            | ""
+  several    | "&z=1&room=a,b&d=;" | `;z="1";room="a,b";d=";"` | `;z="1";d=";"`
+  repeated   | "&room=a&room=a"    | ""                        | ""
 }
 
 type Small = Int where 0 <= it <= 3
@@ -37,18 +45,41 @@ fn Query.text(self) -> Text {
   (@host.map(host => "&base=coap://h{host}") else "") + (@lifetime.map(n => "&lt={n}") else "")
 }
 
-type Act = register(Payload, Query) | refresh(Query) | leave | wait(seconds: Small)
+type Act =
+  | register(Payload, Labels, Query)
+  | refresh(Query)
+  | refresh_with_label
+  | leave
+  | wait(seconds: Small)
+
 data Step { device: Device, port: Small, act: Act }
-data Row { payload: Payload, host: Small?, port: Small, lifetime: Int, seconds_left: Int }
+
+data Row {
+  payload: Payload,
+  labels: Labels,
+  host: Small?,
+  port: Small,
+  lifetime: Int,
+  seconds_left: Int,
+}
 
 // Returns the code of the reply.
 fn model_step(edit rows: Map<Device, Row>, step: Step) -> u8? {
   Step { device, port, act } = step
   match act {
-    :register(payload, query) => {
+    :register(payload, labels, query) => {
       if payload is :invalid | :with_ep or query.lifetime == 0 { return 0x80 }
+      if labels is :repeated { return 0x80 }
       lifetime = query.lifetime.map(n => Int(n)) else 90_000
-      rows[device] = Row { payload, host: query.host, port, lifetime, seconds_left: lifetime }
+      rows[device] = Row {
+        payload,
+        labels,
+        host: query.host,
+        port,
+        lifetime,
+        seconds_left: lifetime,
+      }
+
       0x41
     }
     :refresh(query) => {
@@ -60,6 +91,7 @@ fn model_step(edit rows: Map<Device, Row>, step: Step) -> u8? {
       row.seconds_left = row.lifetime
       0x44
     }
+    :refresh_with_label => 0x80
     :leave => {
       rows.swap_remove(device)
       0x42
@@ -78,7 +110,9 @@ fn model_answer(rows: Map<Device, Row>) -> Text {
     row = rows.get(device) else continue
     base = if row.host is some(host) { "coap://h{host}" } else { "coap://127.0.0.1:{row.port}" }
     if row.payload is not :empty {
-      answer.add(",{row.payload.sent.replace("BASE", base).replace("NAME", device.text)}")
+      sent =
+        row.payload.sent.replace("LABELS", row.labels.sent).replace("OTHERS", row.labels.others)
+      answer.add(",{sent.replace("BASE", base).replace("NAME", device.text)}")
     }
   }
 
@@ -91,8 +125,10 @@ test "replies and answers agree with the model as devices come and go" (steps: L
   for step in steps {
     name = step.device.text
     sent: Message? = match step.act {
-      :register(payload, query) => request("POST /rd?ep={name}{query.text()}", payload.text)
+      :register(payload, labels, query) =>
+        request("POST /rd?ep={name}{labels.query}{query.text()}", payload.text)
       :refresh(query) => request("POST /rd/{name}?{query.text()}")
+      :refresh_with_label => request("POST /rd/{name}?lt=1&room=attic")
       :leave => request("DELETE /rd/{name}")
       :wait(seconds) => {
         now += Duration.from_seconds(seconds)
