@@ -1,4 +1,5 @@
 // These tests run the real main on a simulated network and clock.
+import codec
 import server/scenarios {
   checkpoint, kill, move_clock, reload_config, remove_file, run_command, send_sigterm, start,
   udp_connect_to, udp_listen_at, wait, write_bytes, write_file,
@@ -406,5 +407,73 @@ test "callers get whole answers while several devices come and go" (delays_ms: [
     endings: List<Text> = ["", first, second, first + second]
     expect answers.all(answer => endings.any(ending => answer == lamp_answer + ending))
     expect fetch_all("phone") == lamp_answer
+  })
+}
+
+// ## Labels
+
+const probe_in = `<coap://probe/in>;rt=temp;room="Küche 1";ep="probe"`
+
+fn with_labeled_devices(scenario: fn()) {
+  with_server("<coap://hub/date>;rt=time", () => {
+    expect code_for(
+      "POST /rd?ep=lamp&base=coap://lamp&room=hall&floor=2",
+      "</on>;rt=light,</level>",
+    ) == 0x41
+    probe_links = "</in>;rt=temp,</out>;ROOM=yard;rt=temp"
+    expect code_for("POST /rd?room=Küche 1&ep=probe&base=coap://probe", probe_links) == 0x41
+    scenario()
+  })
+}
+
+test "a device is found by its labels, except where a link has its own attribute" {
+  with_labeled_devices(() => {
+    ending = `;room="hall";floor="2";ep="lamp"`
+    expect found("room=hall") == "<coap://lamp/on>;rt=light{ending},<coap://lamp/level>{ending}"
+    expect found("rt=temp") == probe_in + `,<coap://probe/out>;room=yard;rt=temp;ep="probe"`
+    expect found("room=Kü*") == probe_in and found("room=Küche") == ""
+    expect found("rt=time") == "<coap://hub/date>;rt=time"
+  })
+}
+
+test "a refresh keeps the labels, and a bad or misplaced label changes nothing" {
+  with_labeled_devices(() => {
+    expect code_for("POST /rd/lamp?base=coap://lamp2") == 0x44
+    expect found("floor=2&rt=light") == `<coap://lamp2/on>;rt=light;room="hall";floor="2";ep="lamp"`
+
+    before = look_up("")
+    queries: List<Text> = [
+      "room",
+      "room=",
+      "Room=hall",
+      "2nd=x",
+      "room=a&room=b",
+      "{"a".repeat(33)}=x",
+      "room=a\nb",
+      "href=a:b",
+      "anchor=hall",
+    ]
+    for bad in queries {
+      reply = ask("POST /rd?ep=lamp&{bad}", "</x>")
+      expect reply.header.code == 0x80 and not reply.payload.is_empty()
+    }
+
+    expect code_for("POST /rd/lamp?room=attic") == 0x80
+    expect code_for("DELETE /rd/lamp?room=hall") == 0x80
+    expect look_up("") == before
+  })
+}
+
+test "registering again replaces all the labels, even with none" {
+  with_labeled_devices(() => {
+    expect code_for("POST /rd?ep=lamp&base=coap://lamp&et=oic.d.light", "</on>") == 0x41
+    expect found("ep=lamp") == `<coap://lamp/on>;et="oic.d.light";ep="lamp"`
+    expect found("room=hall") == "" and found("room=Kü*") == probe_in
+
+    expect code_for("POST /rd?ep=lamp&base=coap://lamp", "</on>") == 0x41
+    expect found("ep=lamp") == `<coap://lamp/on>;ep="lamp"`
+
+    // This is the tag that the server gave this answer before there were labels.
+    expect codec.hex(look_up("ep=lamp").values(:etag)[0]) == "83c0a4f5b4ab9f3d"
   })
 }

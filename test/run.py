@@ -8,6 +8,7 @@ import pathlib
 import random
 import signal
 import socket
+import string
 import subprocess
 import sys
 import time
@@ -276,6 +277,7 @@ def check_damaged_changes():
         assert change(client, POST, "/rd?ep=kept", "<a:>") == CREATED
         samples = [
             change_request(POST, "/rd?ep=lamp&lt=1&base=coap://h/v1/", '<on>;anchor="..";t="\\""'),
+            change_request(POST, '/rd?ep=lamp&room=Küche "1"&anchor=coap://h/', "<a>;room,<b>"),
             change_request(POST, "/rd/lamp?lt=60&base=coap://[::1]:1"),
             change_request(DELETE, "/rd/lamp"),
         ]
@@ -296,6 +298,29 @@ def check_most_registrations():
         assert get_all(client, ["href=coap://h/b"], 6) == '<coap://h/b>;ep="d7"'
         assert change(client, DELETE, "/rd/d0") == DELETED
         assert change(client, POST, "/rd?ep=extra&base=coap://h", "</a>") == CREATED
+
+
+def check_room_for_labels():
+    with server("<coap://hub/date>;rt=time") as client:
+        label, links = "&note=" + "x" * 200, ",".join(["</a>"] * 100)
+        for i in range(181):
+            assert change(client, POST, f"/rd?ep=d{i:03}&base=coap://h{label}", links) == CREATED
+        assert change(client, POST, f"/rd?ep=d181&base=coap://h{label}", links) == NO_ROOM
+        assert change(client, POST, "/rd?ep=d181&base=coap://h", links) == CREATED
+
+
+def check_most_labels():
+    # Half labels and half links is about the most that one datagram can stand for.
+    names = [first + second for first in "abcdfg" for second in string.ascii_lowercase][:148]
+    target = "/rd?ep=a&base=coap://h" + "".join(f"&{name}=x" for name in names)
+    datagram = change_request(POST, target, "<>" * 364)
+    assert len(datagram) == 1500
+    link = written("coap://h", [(name, "x") for name in names] + [("ep", "a")])
+
+    with server("") as client:
+        assert exchange(client, datagram)[1] == CREATED
+        assert change(client, POST, "/rd/a") == CHANGED
+        assert get_all(client, [f"{names[-1]}=x"], 6) == ",".join([link] * 364)
 
 
 def check_full_registry_beside_full_file():
@@ -341,4 +366,6 @@ check_cost_of_long_addresses()
 check_senders_on_ipv6()
 check_damaged_changes()
 check_most_registrations()
+check_room_for_labels()
+check_most_labels()
 check_full_registry_beside_full_file()
