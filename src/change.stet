@@ -1,6 +1,6 @@
 // Reads a request to register, refresh or leave.
 import ./address { Base }
-import ./coap { Code, Message }
+import ./coap { Code, Message, OptionValue }
 import ./label { Label }
 import ./protocol
 import ./registration { Lifetime, Name, Terms }
@@ -16,8 +16,9 @@ pub data Change { name: Name, action: Action }
 pub fn Change.from_request(request: Message) -> Change fails Refusal {
   claim if succeeds {
     match result.action {
-      :register(payload, _, _) =>
-        protocol.asks_to_register(request, result.name) and payload.bytes == request.payload
+      :register(payload, labels, _) => protocol.asks_to_register(request, result.name)
+        and payload.bytes == request.payload
+        and protocol.are_labels_of(labels, protocol.label_queries(request))
       :refresh(_) => protocol.asks_to_refresh(request, result.name)
       :leave => protocol.asks_to_leave(request, result.name)
     }
@@ -84,14 +85,27 @@ fn read_terms(request: Message) -> Terms fails Refusal {
 }
 
 fn read_labels(request: Message) -> List<Label> fails Refusal {
+  claim if succeeds {
+    protocol.are_labels_of(result, protocol.label_queries(request))
+  }
+
+  given = label_queries(request)
   var labels = List<Label>()
-  for query in request.queries().filter(query => query.cut('=').0 is not "ep" | "base" | "lt") {
+  for at, query in given {
+    invariant protocol.are_labels_of(labels, given[..at])
+
     (name, value) = query.cut('=')
     if labels.any(earlier => earlier.attribute.name.bytes == name) { fail :repeated_parameter }
     labels.push(Label(name, value else fail :no_value))
   }
 
   labels
+}
+
+fn label_queries(request: Message) -> List<OptionValue> {
+  claim result == protocol.label_queries(request)
+
+  request.queries().filter(query => query.cut('=').0 is not "ep" | "base" | "lt")
 }
 
 fn read_base(bytes: [u8]) -> Base fails Refusal {

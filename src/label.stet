@@ -2,12 +2,16 @@
 import ./address
 import ./link { Attribute }
 import ./link_format { is_valid_attribute }
+import ./protocol
 import ./replies { Refusal }
 
 pub type Label { pub readonly attribute: Attribute }
   claim is_valid_attribute(@attribute) and @attribute.name != "ep"
 
 pub fn Label.new(name: [u8], value: [u8]) -> Label fails Refusal {
+  claim succeeds == protocol.is_label(name, value)
+  claim if succeeds { protocol.is_sent_as(name, value, result.attribute) }
+
   name_text = name.utf8() else fail :bad_label_name
   if not is_name(name) { fail :bad_label_name }
   if not is_value(value) { fail :bad_label_value }

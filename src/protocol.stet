@@ -1,7 +1,10 @@
 // Which requests have to be served and how, for claims to use. The numbers are written out as RFC
 // 7252 and RFC 7959 give them, so that a slip in the code's tables can't change these too.
+import ./address
 import ./coap { Message, Option }
 import ./filter { Filter }
+import ./label { Label }
+import ./link { Attribute }
 import ./wire
 
 pub spec fn is_valid_request(request: Message) -> Bool {
@@ -126,4 +129,44 @@ spec fn has_path_of(request: Message, name: [u8]) -> Bool {
 
 pub spec fn gives(request: Message, key: [u8], value: [u8]) -> Bool {
   any query in queries(request) { query == key + ['='] + value }
+}
+
+// ## Labels
+
+pub spec fn is_label(name: [u8], value: [u8]) -> Bool {
+  1 <= name.size <= 32
+    and 'a' <= name[0] <= 'z'
+    and (every byte in name { 'a' <= byte <= 'z' or '0' <= byte <= '9' or byte == '-' })
+    and name != "href"
+    and name != "ep"
+    and value.size >= 1
+    and is_utf8(value)
+    and (every byte in value { byte > 0x1f and byte != 0x7f })
+    and (name != "anchor" or address.resolve(none, value) returns _)
+}
+
+// A label's value is sent as it was given, unless it's an address.
+pub spec fn is_sent_as(name: [u8], value: [u8], attribute: Attribute) -> Bool {
+  attribute.name.bytes == name
+    and attribute.value is :quoted(sent)
+    and if name == "anchor" {
+      address.resolve(none, value) returns anchor and sent == anchor.bytes
+    } else {
+      sent == value
+    }
+}
+
+pub spec fn label_queries(request: Message) -> [List<u8>] {
+  queries(request).filter(query => query.cut('=').0 is not "ep" | "base" | "lt")
+}
+
+// There's one label for each of those parts of the query, in order, and no two have the same name.
+pub spec fn are_labels_of(labels: [Label], given: [List<u8>]) -> Bool {
+  labels.size == given.size and every i in 0..labels.size {
+    (name, rest) = given[i].cut('=')
+    rest is some(value)
+      and is_label(name, value)
+      and is_sent_as(name, value, labels[i].attribute)
+      and every j in 0..i { labels[j].attribute.name != labels[i].attribute.name }
+  }
 }

@@ -86,6 +86,22 @@ fn read_links(name: Name, payload: Str, labels: [Label], base: Base) -> List<Lin
       and are_named_copies(result, written, labels, name)
   }
 
+  // A label never adds another value to an attribute that the device wrote itself.
+  claim if succeeds {
+    link_file.parse(payload, base) returns written and every i in 0..written.size {
+      every own in written[i].attributes, sent in result[i].attributes {
+        if sent.name == own.name { written[i].attributes.has(sent) }
+      }
+    }
+  }
+
+  // Whoever filters on a label's name misses none of the device's links.
+  claim if succeeds {
+    every link in result, label in labels {
+      any sent in link.attributes { sent.name == label.attribute.name }
+    }
+  }
+
   links = link_file.parse(payload, base) catch _ { fail :bad_links }
   if links.any(link => link.has("ep")) { fail :ep_attribute }
   ep = Attribute { name: "ep", value: :quoted(name.bytes) }
