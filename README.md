@@ -54,14 +54,36 @@ That prints `<coap://127.0.0.1:PORT/on>;rt=fan;ep="fan"`, with the port that it 
 - NAME is 1 to 63 ASCII letters, digits and `-._:`, and begins with a letter or a digit. Case matters.
 - Either POST may give `lt`, a lifetime of 1 to 4294967295 seconds, and `base`, which is like an `@base`. A refresh keeps the last ones given. If none was, the lifetime is 90000, and the base is the latest sender's address. Relative addresses and anchors follow the base.
 - The links are written as in the file, but with no `@base` line and no `ep` attribute, and have to fit one datagram.
-- A bad name, parameter or payload gets 4.00 with a reason, and links with a Content-Format other than 40 get 4.15.
+- A bad name, parameter, label or payload gets 4.00 with a reason, and links with a Content-Format other than 40 get 4.15.
 - There's room for 10,000 registrations and 4 MiB of their links. A request that would go over gets 5.03, and nobody is evicted.
 
 An answer has the file's links, and then the devices' in byte order of their names. A reload keeps registrations. A restart forgets them, so a device should register again when a refresh gets 4.04.
 
 Message ids aren't remembered, so each copy of a request is carried out as it arrives. If the network delays a copy of a registration until after the device has left or registered again, it brings the old registration back, and a late copy of a `DELETE` ends a newer one.
 
-10,000 ordinary registrations in a row took under a second beside a full file. The worst payloads that were tried took 6 s or about 200 MB.
+10,000 ordinary registrations in a row took under a second beside a full file. The worst payloads that were tried took 6 s or about 200 MB. With hundreds of labels each, the worst took 10 ms a request or about 400 MB.
+
+## Labels
+
+Every parameter of `POST /rd` other than `ep`, `base` and `lt` is a label. This registers a lamp in the hall, and then finds it by its room:
+
+    python3 - <<'END'
+    import socket
+    s = socket.socket(type=socket.SOCK_DGRAM)
+    s.connect(("127.0.0.1", 5683))
+    s.send(b"\x40\x02\0\4\xb2rd\x47ep=lamp\x09room=hall\xff</on>;rt=light")
+    assert s.recv(1500)[1] == 0x41  # 2.01
+    s.send(b"\x40\x01\0\5\xb9rd-lookup\x03res\x49room=hall")
+    print(s.recv(1500).rpartition(b"\xff")[2].decode())
+    END
+
+That prints `<coap://127.0.0.1:PORT/on>;rt=light;room="hall";ep="lamp"`.
+
+- A label is `name=value`, and its name may not repeat. The name is 1 to 32 lower-case ASCII letters, digits and `-`, and begins with a letter. The value is UTF-8 text that isn't empty and has no ASCII control character.
+- `href` can't be a label, and an `anchor` has to be an absolute address.
+- Each of the device's links gets the labels in the query's order, after its own attributes and before `ep`. A link that has its own attribute of that name doesn't get that label.
+- A refresh keeps the labels, and neither it nor a `DELETE` may give any. Registering again replaces them all, even with none.
+- Labels count toward the 4 MiB as they're sent.
 
 ## Filters
 
@@ -87,7 +109,8 @@ The proofs assume the claims of Stet's own libraries, and that memory and time d
 - **Filters.** Each part of a query that isn't empty becomes the one filter that it spells. An answer has exactly the links that meet every filter: the file's, and then those of each registration whose lifetime isn't up, in the order above.
 - **Requests.** A valid lookup gets content if its block exists, and 4.00 if it doesn't. No other datagram gets content. Every reply but a reset has its request's id and token. What an invalid request gets in place of content is only tested.
 - **Blocks.** A reply with content has the requested block of that answer and the answer's tag, and has no more of it than the caller asked for. If the caller asked for blocks or needs them, its Block2 says which one it is and whether more follow, and its Size2 is the whole answer's size. Consecutive blocks with the same tag join into exactly the full answer, even if their sizes differ. That assumes that two versions of an answer don't share a tag, which someone who writes the links could make them do on purpose. That the tag is the first 64 bits of their SHA-256 is only tested.
-- **Registering.** A request changes only the device that it names, and only if it gets 2.01, 2.04 or 2.02. After 2.01, the device's links are what its payload reads as, each ending with its one `ep`, until its lifetime is up on the monotonic clock. Only a device that's still registered gets 2.04, and then it's as if it had registered again with the last `base` and `lt` that it gave. After 2.02 it has no links. These are only tested: which requests are accepted, reading `lt` and `base` from the query, spelling a sender's address, and that a reload keeps registrations.
+- **Registering.** A request changes only the device that it names, and only if it gets 2.01, 2.04 or 2.02. After 2.01, the device's links are what its payload reads as, each ending with its labels and its one `ep`, until its lifetime is up on the monotonic clock. Only a device that's still registered gets 2.04, and then it's as if it had registered again with the same labels and the last `base` and `lt` that it gave. After 2.02 it has no links. These are only tested: which requests are accepted, reading `lt` and `base` from the query, spelling a sender's address, and that a reload keeps registrations.
+- **Labels.** An accepted registration has just the labels in its query, in order, and they're all valid and have different names. Each of its links gets just those that it has no attribute of its own for, and no other link gets them. With no labels, a link gains only its `ep`. That a query with valid labels is accepted, and that a bad one gets 4.00, is only tested.
 - **Room.** There are never more than 10,000 registrations or 4 MiB of their links. The registry takes one just if it fits, not counting what has ended or is being replaced. That the refusal is sent as 5.03 is only tested.
 - **What's sent.** A datagram is decoded just if it has the layout of RFC 7252, as src/wire.stet states it. Unless it's a request under `/rd`, it changes nothing, and its reply depends only on it, the links and the time. A reply is handed to the socket once, in that layout, for its sender. Nothing else is sent over UDP. Receiving, with its limit of 1,500 bytes, is only tested.
 - **Commas and semicolons.** Every loaded or registered link is written in link-format. A caller that splits an answer at the commas outside quotes and angle brackets gets exactly the matching links, and splitting one at its semicolons gives exactly its address and its attributes.
@@ -104,6 +127,6 @@ The limits in NOTES.md on the size of the file, of each address and of the bases
 - Resolving addresses: on examples from RFC 3986, on every short path against a separate model, and with every byte in each part of an address.
 - Reading whole files, with random devices, comments, line endings and missing commas, against the links that were written in them.
 - The layout of CoAP messages against examples from RFC 7252, and how each invalid request is refused or ignored.
-- Random runs of registering, refreshing, leaving and waiting, against a separate model.
+- Random runs of registering with and without labels, refreshing, leaving and waiting, against a separate model.
 - Reloads, restarts, changes of the date, callers and devices at the same time and the largest datagram, on a simulated network.
-- The built server over real UDP, by test/run.py: random queries against a separate model, damaged datagrams, the largest datagram, file and registry, IPv6 senders, the exit codes, and the memory that a reload of each kind of oversized file takes.
+- The built server over real UDP, by test/run.py: random queries against a separate model, damaged datagrams, the largest datagram, file and registry, the room that labels take, IPv6 senders, the exit codes, and the memory that a reload of each kind of oversized file takes.
