@@ -91,9 +91,7 @@ fn read_labels(request: Message) -> List<Label> fails Refusal {
 
   given = label_queries(request)
   var labels = List<Label>()
-  for at, query in given {
-    invariant protocol.are_labels_of(labels, given[..at])
-
+  for query in given {
     (name, value) = query.cut('=')
     if labels.any(earlier => earlier.attribute.name.bytes == name) { fail :repeated_parameter }
     labels.push(Label(name, value else fail :no_value))
