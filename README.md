@@ -104,19 +104,28 @@ Each block is worked out afresh, which takes about 1.5 ms for 10,000 links.
 
 ## What's proved
 
-The proofs assume the claims of Stet's own libraries, and that memory and time don't run out.
+The proofs assume the claims of Stet's own libraries, and that memory and time don't run out. The rules below share two gaps, which are only tested:
 
-- **Filters.** Each part of a query that isn't empty becomes the one filter that it spells. An answer has exactly the links that meet every filter: the file's, and then those of each registration whose lifetime isn't up, in the order above.
-- **Requests.** A valid lookup gets content if its block exists, and 4.00 if it doesn't. No other datagram gets content. Every reply but a reset has its request's id and token. What an invalid request gets in place of content is only tested.
-- **Blocks.** A reply with content has the requested block of that answer and the answer's tag, and has no more of it than the caller asked for. If the caller asked for blocks or needs them, its Block2 says which one it is and whether more follow, and its Size2 is the whole answer's size. Consecutive blocks with the same tag join into exactly the full answer, even if their sizes differ. That assumes that two versions of an answer don't share a tag, which someone who writes the links could make them do on purpose. That the tag is the first 64 bits of their SHA-256 is only tested.
-- **Registering.** A request changes only the device that it names, and only if it gets 2.01, 2.04 or 2.02. After 2.01, the device's links are what its payload reads as, each ending with its labels and its one `ep`, until its lifetime is up on the monotonic clock. Only a device that's still registered gets 2.04, and then it's as if it had registered again with the same labels and the last `base` and `lt` that it gave. After 2.02 it has no links. These are only tested: which requests are accepted, reading `lt` and `base` from the query, spelling a sender's address, and that a reload keeps registrations.
-- **Labels.** An accepted registration has just the labels in its query, in order, and they're all valid and have different names. Each of its links gets just those that it has no attribute of its own for, and no other link gets them. With no labels, a link gains only its `ep`. That a query with valid labels is accepted, and that a bad one gets 4.00, is only tested.
-- **Room.** There are never more than 10,000 registrations or 4 MiB of their links. The registry takes one just if it fits, not counting what has ended or is being replaced. That the refusal is sent as 5.03 is only tested.
-- **What's sent.** A datagram is decoded just if it has the layout of RFC 7252, as src/wire.stet states it. Unless it's a request under `/rd`, it changes nothing, and its reply depends only on it, the links and the time. A reply is handed to the socket once, in that layout, for its sender. Nothing else is sent over UDP. Receiving, with its limit of 1,500 bytes, is only tested.
-- **Commas and semicolons.** Every loaded or registered link is written in link-format. A caller that splits an answer at the commas outside quotes and angle brackets gets exactly the matching links, and splitting one at its semicolons gives exactly its address and its attributes.
-- **Reading links.** A quoted value with no control characters is read whole, if it's quoted as the server writes one. A whole answer of up to 4 MiB loads as the same links, if resolving their addresses and anchors again would change nothing. What a file with comments, whitespace, upper-case names or `@base` lines loads as is only tested, apart from the next point.
-- **Addresses.** Every loaded or registered address and anchor has a scheme, a host if the scheme is one of CoAP's, and no space, quote or angle bracket. A link's address is the one in its brackets, resolved against a base as Stet's url library defines RFC 3986, so a path never leads to another host. An address or a base is refused if its path, query or fragment needs percent-encoding. It's only tested that the base is the latest `@base` or the device's, that an anchor is resolved the same way, and that the result needs no percent-encoding.
-- **Bad input.** Parsing a file, working out the reply to any datagram, and encoding it never panic and always finish. The one panic that's left out is a library's for a map of 2^48 entries, which the limit of 10,000 rules out. The parser counts each link and attribute before it keeps it, and never keeps more than 4 MiB of them as they'd be sent. The memory and time that this takes are only tested.
+- **Remembering.** The proofs take one request at a time, with the links and registrations that the server has just then. They don't show that it keeps those until the next request, or that a reload brings in the new file and leaves the registrations alone.
+- **Reading all that was written.** They don't show that a device's payload, or a file written by hand, yields every link and attribute in it. They start from the links that were read.
+
+These rules are proved, apart from what each says is only tested:
+
+- **Filters.** Each part of a query that isn't empty is one filter. An answer has exactly the links that meet every filter: the file's, and then those of each device whose lifetime isn't up, in order of name.
+- **Requests.** A valid lookup gets 2.05 if its block exists, and 4.00 if it doesn't. No other datagram gets 2.05. Every reply but a reset has its request's id and token. How an invalid request is refused is only tested.
+- **Blocks.** A 2.05 has the block that was asked for, no larger than was asked, and the answer's tag. If the caller asked for blocks or needs them, it also says which block it is, whether more follow, and the whole answer's size.
+- **Joining blocks.** Consecutive blocks with the same tag join into exactly the full answer, even if their sizes differ. That assumes that two versions of an answer don't share a tag, though someone who writes the links could make them share one on purpose. That the tag is the first 64 bits of the answer's SHA-256 is only tested.
+- **Registering.** A request changes only the device that it names, and only if it gets 2.01, 2.04 or 2.02. It's only tested which requests are accepted, and that `lt`, `base` and the sender's address are read correctly.
+  - After 2.01, the device has the links that were read from its payload, each ending with its labels and its one `ep`. They end when its lifetime is up, whatever the date is set to.
+  - Only a device that's still registered gets 2.04. It's then as if it had registered again, with the same labels and the last `base` and `lt` that it gave.
+  - After 2.02, it has no links.
+- **Labels.** An accepted registration has just the labels in its query, in order. They're all valid, and have different names. Each of its links gets every label whose name it doesn't already have, and no other link gets them. With no labels, a link gains only its `ep`. That valid labels are accepted, and that a bad one gets 4.00, is only tested.
+- **Limits.** There are never more than 10,000 registrations or 4 MiB of their links. The registry takes a registration exactly when it fits, not counting what has ended or is being replaced. That a request gets 5.03 just when it doesn't fit is only tested.
+- **What's sent.** A datagram is decoded exactly when it has the layout of RFC 7252, as src/wire.stet states it. Unless it's a request under `/rd`, it changes nothing, and its reply depends only on it, the links and the time. Each reply is handed to the socket once, in that layout, for its sender. Nothing else is sent over UDP. Receiving, with its limit of 1,500 bytes, is only tested.
+- **Commas and semicolons.** Every link is sent in link-format. A caller that splits an answer at the commas outside quotes and angle brackets gets exactly the matching links. Splitting a link at its semicolons in the same way gives exactly its address and its attributes.
+- **Reading links.** A quoted value is read whole, if it has no control character and is quoted as the server would write it. An answer of up to 4 MiB that's saved as the file loads as the same links, unless resolving one of its addresses or anchors again would change it.
+- **Addresses.** Every address and anchor that's sent has a scheme, a host if it's a CoAP address, and no space, quote or angle bracket. A link's address is the one in its brackets, resolved against a base by RFC 3986 as Stet's url library states it. So a path never leads to another host. An address or a base is refused if its path, query or fragment needs percent-encoding. It's only tested that the right base is used, that an anchor is resolved in the same way, and that the result needs no percent-encoding.
+- **Bad input.** Parsing a file, working out the reply to any datagram, and encoding that reply always finish, and never panic. The proof leaves out a library's panic for a map of 2^48 entries, which the limit of 10,000 rules out. The parser never keeps more than 4 MiB of links, counted as they'd be sent. The memory and time that it takes are only tested.
 
 ## What's checked as a file loads
 
