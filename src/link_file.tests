@@ -48,6 +48,11 @@ test "a comment ends at a carriage return" {
     == ["<coap://a/1>", "<coap://b/2>"]
 }
 
+test "an attribute or a whole link may be commented out" {
+  text = "<coap://h/x> # was <coap://h/y>\n#;rt=old\n;rt=temp\n#<coap://h/y>\n#;rt=light\n,<coap://h/z>\n"
+  expect links_in(text) == ["<coap://h/x>;rt=temp", "<coap://h/z>"]
+}
+
 test "an address is resolved as in RFC 3986, section 5.4" {
   (reference, resolved) = each(
     ("g", "coap://a/b/c/g"),

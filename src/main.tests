@@ -124,6 +124,28 @@ test "the server doesn't start with a file that's missing or invalid" {
   })
 }
 
+// Returns what the server prints as it refuses to start with these links.
+fn complaint_about(links: Str) -> Text {
+  write_file("bad.links", links)
+  refused = run_command("--listen 127.0.0.1:8091 --links bad.links")
+  expect refused.exit_code == 2
+  refused.stderr
+}
+
+test "a file is refused if a link's address is commented out and its attributes aren't" {
+  (links, place) = each(
+    ("@base <coap://h>\n</x>;rt=temp\n#</y>\n  ;rt=light\n", "on line 4, column 3"),
+    ("<coap://h/x>;rt=temp\n## <coap://h/y>\n# gone\n;rt=light\n", "on line 4, column 1"),
+  )
+  with_server(() => {
+    since = checkpoint()
+    write_file("home.links", links)
+    wait(7s)
+    expect fetch_all("phone") == lamp_answer
+    expect since.was_logged(place) and complaint_about(links).contains(place)
+  })
+}
+
 test "the server stops cleanly when it's told to" {
   with_server(() => {
     since = checkpoint()
@@ -331,6 +353,14 @@ test "a refused request changes nothing, not even a lifetime" {
     expect code_for("POST /rd/Lamp") == 0x84
     wait(2s)
     expect look_up("") == before
+  })
+}
+
+test "a payload is refused if a link's address is commented out and its attributes aren't" {
+  with_server("\n", () => {
+    expect code_for("POST /rd?ep=p&base=coap://p", "</x>;rt=temp") == 0x41
+    expect code_for("POST /rd?ep=p&base=coap://p", "</x>;rt=temp\n#</y>\n;rt=light") == 0x80
+    expect found("ep=p") == `<coap://p/x>;rt=temp;ep="p"`
   })
 }
 
