@@ -1,9 +1,13 @@
 // Each link of a file, as it would be sent.
 fn links_in(text: Str) -> List<Text> { parse(text).map(link => link.written().utf8_lossy()) }
 
+fn failure_in(text: Str) -> ParseError? {
+  _ = parse(text) catch ParseError(e) { return e }
+  none
+}
+
 fn error_in(text: Str) -> Text {
-  _ = parse(text) catch ParseError(e) { return "{e.line}:{e.column} {e.message}" }
-  "no error"
+  failure_in(text).map(e => "{e.line}:{e.column} {e.message}") else "no error"
 }
 
 test "a link has an address, and attributes of three forms" {
@@ -243,6 +247,47 @@ test "a file loads as the links that were written in it, or is refused if they r
 
   if runs_together {
     expect parse(text) fails ParseError { .. }
+  } else {
+    expect links_in(text) == links
+  }
+}
+
+// ## Lines that are commented out
+
+table Mark | text: Str {
+  live     | ""
+  hash     | "#"
+  spaced   | "  # \t"
+  repeated | "##\t# "
+}
+
+data Line { mark: Mark, end: LineEnd, gap: Gap }
+
+fn Line.holding(self, content: Str) -> Text { "{@mark.text}{content}{@end.text}{@gap.text()}" }
+
+data Paragraph { first: Line, later: List<Line> }
+
+test "whichever lines are commented out, a link only gets its own attributes" (
+  paragraphs: List<Paragraph>,
+) {
+  var text = "", links = List<Text>(), strays = List<Int>()
+  for at, Paragraph { first, later } in paragraphs {
+    var link = "<a:{at}>;of={at}"
+    text.add(first.holding(link))
+    for line in later {
+      if line.mark is :live {
+        link.add(";of={at}")
+        if first.mark is not :live { strays.push(text.size) }
+      }
+
+      text.add(line.holding(";of={at}"))
+    }
+
+    if first.mark is :live { links.push(link) }
+  }
+
+  if strays.first() is some(stray) {
+    expect failure_in(text)?.offset == stray
   } else {
     expect links_in(text) == links
   }
