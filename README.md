@@ -27,6 +27,10 @@ It's in link-format (RFC 6690), with `#` comments, and whitespace will do in pla
     @base <coap://lamp.local/v1/>
     <state>;rt="light dimmer";title="Hall, north; by the stairs"
 
+To comment out a link, put a `#` before each of its lines. If a comment begins with `<`, after any spaces, tabs and further `#`s, and the next thing that isn't whitespace or a comment is `;`, the file is invalid. The error gives that `;`'s line and column.
+
+A comment hides an `@base` on its line, so files that are joined must each end with a line ending.
+
 The server loads the file again within a few seconds of a change, or at once on SIGHUP. Replace it by renaming a new one over it, so that it's never read half written. If the new file is invalid, the reason is logged and the old links stay in use.
 
 ## Registering
@@ -134,7 +138,7 @@ The limits in NOTES.md on the size of the file, of each address and of the bases
 ## What's only tested
 
 - Resolving addresses: on examples from RFC 3986, on every short path against a separate model, and with every byte in each part of an address.
-- Reading whole files, with random devices, comments, line endings and missing commas, against the links that were written in them.
+- Reading whole files, with random devices, comments, line endings and missing commas, against the links that were written in them, and with any of their lines commented out.
 - The layout of CoAP messages against examples from RFC 7252, and how each invalid request is refused or ignored.
 - Random runs of registering with and without labels, refreshing, leaving and waiting, against a separate model.
 - Reloads, restarts, changes of the date, callers and devices at the same time and the largest datagram, on a simulated network.

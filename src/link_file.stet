@@ -21,6 +21,7 @@ const name_bytes = ascii_set_where(c => c.is_letter() or c.is_digit() or "!#$&+-
 const bare_value_bytes = ascii_set_where(c => c is '!'..='~' and c is not '"' | ',' | ';' | '\\')
 const space_bytes = ascii_set_where(c => c.is_space())
 const line_ends = ascii_set("\r\n")
+const comment_padding = ascii_set(" \t#")
 const address_ends = ascii_set("><\r\n")
 
 // A device's payload is read with a `fixed_base`, and may have no `@base` of its own.
@@ -287,23 +288,36 @@ fn is_control(byte: u8) -> Bool { (byte < ' ' and byte != '\t') or byte == 0x7f 
 // The Scanner could skip comments itself, but then a claim couldn't say what it skips.
 // Returns false at the end of the text.
 fn skip_to_token(edit input: Scanner) -> Bool {
-  claim result == not input.is_at_end() and input.remaining() <= old input.remaining()
-  claim input.peek_byte() != '#'
-  claim if not begins_with_filler(old input.rest) { input.rest == old input.rest }
+  claim if succeeds { result == not input.is_at_end() } else { input.peek_byte() == ';' }
+  claim input.remaining() <= old input.remaining() and input.peek_byte() != '#'
+  claim if not begins_with_filler(old input.rest) { succeeds and input.rest == old input.rest }
 
+  var skipped_address = false
   input.skip_while(space_bytes)
   while input.eat("#") {
+    invariant begins_with_filler(old input.rest)
+      or (input.rest == old input.rest and not skipped_address)
+
+    input.skip_while(comment_padding)
+    if input.peek_byte() == '<' { skipped_address = true }
     _ = input.eat_until_one_of(line_ends)
     input.skip_while(space_bytes)
+  }
+
+  // Without this, the attribute would go to the link before the one that's commented out.
+  if skipped_address and input.peek_byte() == ';' {
+    fail input.error("this attribute follows an address that's commented out")
   }
 
   not input.is_at_end()
 }
 
 fn eat_token(edit input: Scanner, token: Str) -> Bool {
-  claim input.remaining() <= old input.remaining() - if result { token.size } else { 0 }
+  claim input.remaining()
+    <= old input.remaining() - if succeeds and result { token.size } else { 0 }
   claim if not token.is_empty() and not begins_with_filler(old input.rest) {
-    result == (old input.rest).starts_with(token)
+    succeeds
+      and result == (old input.rest).starts_with(token)
       and (old input.rest).bytes == (if result { token.bytes } else { [] }) + input.rest.bytes
   }
 

@@ -112,6 +112,7 @@ test error_in {
   "@base </lamp>"                            => "1:8 a base needs a scheme and a host, as in <coap://lamp.local>"
   "@base <lamp.local:5683>"                  => "1:8 a base needs a scheme and a host, as in <coap://lamp.local>"
   "<coap://a/1>;"                            => "1:14 expected the name of an attribute"
+  "<a:> # <b:>\n ;obs"                       => "2:2 this attribute follows an address that's commented out"
   "<coap://a/1>;rt="                         => "1:17 expected a value"
   "<coap://a/1>;Href=x"                      => "1:14 an attribute can't be named href"
   `<coap://a/1>;rt="x\"`                     => "1:17 this quote is never closed"
