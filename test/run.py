@@ -1,6 +1,6 @@
 #!/usr/bin/env python3
 # Tries the built server over real UDP, with a client that shares no code with it: random queries
-# against a plain model, a flood of damaged datagrams, a reload, the largest datagram and file,
+# against a plain model, a flood of damaged datagrams, reloads, the largest datagram and file,
 # what a file that's refused can cost, senders' addresses and the fullest registry.
 import contextlib
 import os
@@ -98,6 +98,13 @@ def get_all(client, queries, exponent):
     return answer.decode()
 
 
+def wait_for_answer(client, answer):
+    deadline = time.monotonic() + 10
+    while get_all(client, [], 6) != answer:
+        assert time.monotonic() < deadline, f"{answer} wasn't loaded"
+        time.sleep(0.1)
+
+
 def random_value():
     return "".join(rng.choices('aab ,;"\\é<', k=rng.randrange(4)))
 
@@ -143,10 +150,26 @@ def check_flood_and_reload():
         client.send(bytes(60_000))
 
         save("<coap://new/>")
-        deadline = time.monotonic() + 30
-        while get_all(client, [], 0) != "<coap://new/>":
-            assert time.monotonic() < deadline, "the new file wasn't loaded"
-            time.sleep(0.1)
+        wait_for_answer(client, "<coap://new/>")
+
+
+def check_files_of_one_size_and_date():
+    def copy_version(number, name):
+        pathlib.Path(name).write_text(f"<coap://10.0.0.{number}/on>")
+        os.utime(name, ns=(date, date))
+
+    with server("<coap://10.0.0.1/on>") as client:
+        date = os.stat("home.links").st_mtime_ns
+        time.sleep(3)
+
+        # On ext4, the second of these gets the inode that the first one freed.
+        for number in [2, 3]:
+            copy_version(number, "new.links")
+            os.rename("new.links", "home.links")
+        wait_for_answer(client, "<coap://10.0.0.3/on>")
+
+        copy_version(4, "home.links")
+        wait_for_answer(client, "<coap://10.0.0.4/on>")
 
 
 def check_largest_datagram():
@@ -358,6 +381,7 @@ def check_full_registry_beside_full_file():
 
 check_against_model()
 check_flood_and_reload()
+check_files_of_one_size_and_date()
 check_largest_datagram()
 check_largest_file()
 check_exit_codes()
