@@ -1,5 +1,6 @@
 // These tests run the real main on a simulated network and clock.
 import codec
+import file_details
 import server/scenarios {
   checkpoint, kill, move_clock, reload_config, remove_file, run_command, send_sigterm, start,
   udp_connect_to, udp_listen_at, wait, write_bytes, write_file,
@@ -241,6 +242,60 @@ test "a file that's invalid, empty or gone leaves the last good links in use" {
 
     reload_config([("home.links", bulb_answer)])
     expect fetch_all("phone") == bulb_answer
+  })
+}
+
+// All but the last are as long as lamp_file.
+table Version | text: Str                            | answer: Str? {
+  lamp        | lamp_file                            | lamp_answer
+  bulb        | "@base <coap://bulb> </up>;rt=light" | "<coap://bulb/up>;rt=light"
+  invalid     | "@base <coap://bulb> </up ;rt=light" | none
+  empty       | ""                                   | none
+}
+
+table Pause  | time: Duration {
+  moment     | 300ms
+  one_check  | 2s
+  two_checks | 4s
+  promised   | 10s
+  long       | 70s
+}
+
+data Edit { version: Version, keeps_date: Bool, pause: Pause }
+type Edits = List<Edit> where it.size <= 6
+
+fn Edit.make(self) {
+  before = scenarios.main_host().run_function(() => io.stat("home.links")) else panic("it's there")
+  write_file("home.links", @version.text)
+  if @keeps_date {
+    scenarios.main_host().run_function(() => {
+      file_details.set_times("home.links", before.modified, before.modified)
+    })
+  }
+
+  wait(@pause.time)
+}
+
+test "after any edits, a valid file is in use within ten seconds, and then adds nothing to the log" (
+  edits: Edits,
+) {
+  with_server(() => {
+    // A file that wasn't left for ten seconds may or may not have been loaded.
+    var possible: List<Text> = [lamp_answer]
+    for step in edits {
+      step.make()
+      if step.version.answer is some(answer) {
+        if step.pause.time >= 10s { possible.clear() }
+        possible.push(answer)
+      }
+
+      expect possible.has(ask("GET /.well-known/core").payload.utf8_lossy())
+      if step.version.answer is not none and step.pause.time >= 10s {
+        since = checkpoint()
+        wait(20s)
+        expect not since.was_logged("reload")
+      }
+    }
   })
 }
 
