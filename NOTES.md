@@ -14,6 +14,7 @@
 8. A request changes only the device that it names. A refused one changes nothing, not even a lifetime.
 9. A device's labels are on its links alone, and stay until it registers again, leaves or its lifetime is up.
 10. Commenting out the line that begins with a link's address never gives its attributes to another link.
+11. Once my valid file has stopped changing, its links are in use within ten seconds, whatever its size and dates.
 
 ## Other rules
 - The network and all who write links are trusted. So there's no cache, rate limit or multicast, and a version tag has no secret key.

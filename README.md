@@ -31,7 +31,7 @@ To comment out a link, put a `#` before each of its lines. If a comment begins w
 
 A comment hides an `@base` on its line, so files that are joined must each end with a line ending.
 
-The server loads the file again within a few seconds of a change, or at once on SIGHUP. Replace it by renaming a new one over it, so that it's never read half written. If the new file is invalid, the reason is logged and the old links stay in use.
+The server loads the file again within ten seconds of its last change, whatever its size and dates, or at once on SIGHUP. Replace it by renaming a new one over it, so that it's never read half written. If the new file is missing, empty or invalid, the reason is logged and the old links stay in use. To notice a change, the server hashes the file every two seconds, which takes about 10 ms for the largest.
 
 ## Registering
 
@@ -141,5 +141,6 @@ The limits in NOTES.md on the size of the file, of each address and of the bases
 - Reading whole files, with random devices, comments, line endings and missing commas, against the links that were written in them, and with any of their lines commented out.
 - The layout of CoAP messages against examples from RFC 7252, and how each invalid request is refused or ignored.
 - Random runs of registering with and without labels, refreshing, leaving and waiting, against a separate model.
+- Random runs of edits to the file, with and without a new size or date: a valid one is in use within ten seconds, and then adds nothing to the log.
 - Reloads, restarts, changes of the date, callers and devices at the same time and the largest datagram, on a simulated network.
-- The built server over real UDP, by test/run.py: random queries against a separate model, damaged datagrams, the largest datagram, file and registry, the room that labels take, IPv6 senders, the exit codes, and the memory that a reload of each kind of oversized file takes.
+- The built server over real UDP, by test/run.py: random queries against a separate model, damaged datagrams, new files with the old one's size and date, the largest datagram, file and registry, the room that labels take, IPv6 senders, the exit codes, and the memory that a reload of each kind of oversized file takes.

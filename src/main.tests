@@ -261,7 +261,7 @@ table Pause  | time: Duration {
   long       | 70s
 }
 
-data Edit { version: Version, keeps_date: Bool, pause: Pause }
+data Edit { version: Version, keeps_date: Bool, pause: Pause, ends_with_sighup: Bool = false }
 type Edits = List<Edit> where it.size <= 6
 
 fn Edit.make(self) {
@@ -276,9 +276,7 @@ fn Edit.make(self) {
   wait(@pause.time)
 }
 
-test "after any edits, a valid file is in use within ten seconds, and then adds nothing to the log" (
-  edits: Edits,
-) {
+fn check_edits(edits: [Edit]) {
   with_server(() => {
     // A file that wasn't left for ten seconds may or may not have been loaded.
     var possible: List<Text> = [lamp_answer]
@@ -289,13 +287,54 @@ test "after any edits, a valid file is in use within ten seconds, and then adds 
         possible.push(answer)
       }
 
-      expect possible.has(ask("GET /.well-known/core").payload.utf8_lossy())
+      expect possible.has(found(""))
       if step.version.answer is not none and step.pause.time >= 10s {
         since = checkpoint()
         wait(20s)
         expect not since.was_logged("reload")
       }
+
+      if step.ends_with_sighup {
+        reload_config([])
+        expect possible.has(found(""))
+      }
     }
+  })
+}
+
+test "after any edits, a valid file is in use within ten seconds, and then adds nothing to the log" (
+  edits: Edits,
+) {
+  check_edits(edits)
+}
+
+test "an invalid file isn't retried once it's mended, even if that keeps its size and date" {
+  check_edits([
+    Edit { version: :invalid, keeps_date: false, pause: :promised },
+    Edit { version: :invalid, keeps_date: true, pause: :promised },
+    Edit { version: each(Version.lamp, Version.bulb), keeps_date: true, pause: :promised },
+  ])
+}
+
+test "an invalid file is logged, even if it has the old one's size and date" {
+  with_server(() => {
+    wait(3s)
+    since = checkpoint()
+    Edit { version: :invalid, keeps_date: true, pause: :promised }.make()
+    expect since.was_logged("expected `>`") and found("") == lamp_answer
+  })
+}
+
+test "a file that's emptied just as a change is caught up with isn't loaded" {
+  seconds = each(0..10)
+  with_server(() => {
+    wait(3s)
+    Edit { version: :bulb, keeps_date: true, pause: :moment }.make()
+    wait(Duration.from_seconds(seconds))
+    write_file("home.links", "")
+    wait(10s)
+    reload_config([])
+    expect [lamp_answer, Version.bulb.answer else ""].has(found(""))
   })
 }
 
