@@ -50,7 +50,7 @@ test "another path is 4.04, and another method is 4.05" {
   })
 }
 
-test "/rd-lookup/res answers exactly as /.well-known/core does" {
+test "apart from paging, /rd-lookup/res answers exactly as /.well-known/core does" {
   lookup_path = concat([[0xb9], "rd-lookup", [0x03], "res"])
   endings: List<List<u8>> = [[], concat([[0x44], "rt=x"]), [0x41, '='], [0x60], [0xc1, 0x10]]
   with_server(() => {
@@ -60,6 +60,21 @@ test "/rd-lookup/res answers exactly as /.well-known/core does" {
           == send("phone", concat([[0x40, method, 0, 1], core_path, options]))
       }
     }
+  })
+}
+
+test "paging is refused on /rd-lookup/res, and is a filter on /.well-known/core" {
+  with_server("<coap://h/a>;rt=light,<coap://h/b>;count=10", () => {
+    for query in ["rt=light&count=10", "page=0&count=10", "page=1", "COUNT"] {
+      reply = ask("GET /rd-lookup/res?{query}")
+      expect reply.header.code == 0x80 and reply.payload == "no paging"
+    }
+
+    expect found("rt=light") == "<coap://h/a>;rt=light" and found("counter=10") == ""
+    expect ask("GET /.well-known/core?count=10").payload == "<coap://h/b>;count=10"
+
+    expect code_for("POST /rd?ep=p&page=1&count=2", "<a:>") == 0x41
+    expect ask("GET /.well-known/core?page=1").payload == `<a:>;page="1";count="2";ep="p"`
   })
 }
 
