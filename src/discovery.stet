@@ -56,6 +56,15 @@ pub fn outcome_of(
       and protocol.has_options_for(reply.options, request, registry.answer(file, filters, now))
   }
 
+  // A caller that asks for paging is never given an answer to mistake for its page.
+  claim if coap.decode(datagram) returns request and protocol.asks_for_paging(request) {
+    if request.header.kind is :confirmable | :non_confirmable and protocol.asks_for_links(request) {
+      result is :reply(reply) and reply.header.code == 0x80 and reply.payload == "no paging"
+    } else {
+      not (result is :reply(reply) and reply.header.code == 0x45)
+    }
+  }
+
   // Just the requests under /rd are passed on, so no lookup can change anything.
   claim if result is :for_registry(passed) {
     coap.decode(datagram) returns request

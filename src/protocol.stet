@@ -11,6 +11,7 @@ pub spec fn is_valid_request(request: Message) -> Bool {
   request.header.kind is :confirmable | :non_confirmable
     and asks_for_links(request)
     and has_valid_query(request)
+    and not asks_for_paging(request)
 }
 
 pub spec fn has_lookup_path(request: Message) -> Bool {
@@ -54,6 +55,17 @@ pub spec fn queries(request: Message) -> [List<u8>] {
 
 pub spec fn has_valid_query(request: Message) -> Bool {
   queries(request).size <= 32 and every query in queries(request) { not query.starts_with("=") }
+}
+
+// RFC 9176, section 6.2, has these two parameters.
+pub spec fn asks_for_paging(request: Message) -> Bool {
+  wire.values(request, 11) == ["rd-lookup", "res"]
+    and any query in queries(request) { is_named(query, "page") or is_named(query, "count") }
+}
+
+spec fn is_named(query: [u8], name: [u8]) -> Bool {
+  (query.size == name.size or query.get(name.size) == '=')
+    and every i in 0..name.size { query[i].lower_ascii() == name[i] }
 }
 
 // There's one filter for each part of the query, so none is dropped.
