@@ -15,6 +15,7 @@
 9. A device's labels are on its links alone, and stay until it registers again, leaves or its lifetime is up.
 10. Commenting out the line that begins with a link's address never gives its attributes to another link.
 11. Once my valid file has stopped changing, its links are in use within ten seconds, whatever its size and dates.
+12. A request to `/rd-lookup/res` that asks for paging never gets 2.05.
 
 ## Other rules
 - The network and all who write links are trusted. So there's no cache, rate limit or multicast, and a version tag has no secret key.
@@ -33,7 +34,7 @@
 - A filter's name ignores case, and its value doesn't. Only a `*` at the end is a wildcard. An attribute with no value counts as having an empty one, and if an attribute repeats, any of its values may match.
 - If no link matches, the reply is 2.05 with no payload.
 - 4.00 is the reply to a filter with no name, more than 32 filters, the reserved block size, or a block past the end. An empty part of a query is ignored.
-- Another path is 4.04, another method 4.05, a lookup with an Accept other than link-format 4.06, a request for a proxy 5.05, and a critical option that isn't supported 4.02. An ETag or an Observe in a request is ignored.
+- Another path is 4.04, another method 4.05, a lookup with an Accept other than link-format 4.06, a request for a proxy 5.05, and a critical option that isn't supported 4.02. Those come before the 4.00 for paging, which comes before any other 4.00. An ETag or an Observe in a request is ignored.
 - A confirmable message that's a ping, a response or malformed gets a reset. A non-confirmable one of those, or one with an unsupported critical option, gets no reply. Nor does a datagram of over 1,500 bytes.
 - A non-confirmable request gets a non-confirmable reply with the same message id.
 

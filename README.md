@@ -1,6 +1,6 @@
 # Small Device Resource Finder
 
-A CoAP discovery server for small devices. It loads link descriptions from a file, lets devices register their own, resolves their addresses, and answers `GET /.well-known/core` over UDP with the links that meet the caller's filters. A long answer comes in numbered blocks, and the server remembers nothing about who asked. `GET /rd-lookup/res` gives the same answers.
+A CoAP discovery server for small devices. It loads link descriptions from a file, lets devices register their own, resolves their addresses, and answers `GET /.well-known/core` over UDP with the links that meet the caller's filters. A long answer comes in numbered blocks, and the server remembers nothing about who asked. `GET /rd-lookup/res` gives the same answers, but refuses paging.
 
 ## Running it
 
@@ -100,6 +100,8 @@ That prints `<coap://127.0.0.1:PORT/on>;rt=light;room="hall";ep="lamp"`.
 
 A link has to meet every filter. `rt`, `if`, `rel`, `rev` and `ct` are lists, so one of their words is enough to match.
 
+There's no paging. On `/rd-lookup/res`, a part of the query named `page` or `count`, in any case and with or without a value, gets 4.00. On `/.well-known/core` both are filters, and both may be attributes or labels.
+
 ## Blocks
 
 Ask for a block with the Block2 option (RFC 7959), in any size from 16 to 1,024 bytes. Without it, an answer of over 1,024 bytes comes in blocks of that size. Each block has the whole answer's size in Size2, and its version tag in ETag. If the tag changes, or a later block is refused with 4.00, the answer has changed, so start again from block 0.
@@ -117,6 +119,7 @@ These rules are proved, apart from what each says is only tested:
 
 - **Filters.** Each part of a query that isn't empty is one filter. An answer has exactly the links that meet every filter: the file's, and then those of each device whose lifetime isn't up, in order of name.
 - **Requests.** A valid lookup gets 2.05 if its block exists, and 4.00 if it doesn't. No other datagram gets 2.05. Every reply but a reset has its request's id and token. How an invalid request is refused is only tested.
+- **Paging.** A request to `/rd-lookup/res` with `page` or `count` in its query isn't a valid lookup, and never gets 2.05. If its method and options are acceptable, it gets 4.00 with the reason `no paging`.
 - **Blocks.** A 2.05 has the block that was asked for, no larger than was asked, and the answer's tag. If the caller asked for blocks or needs them, it also says which block it is, whether more follow, and the whole answer's size.
 - **Joining blocks.** Consecutive blocks with the same tag join into exactly the full answer, even if their sizes differ. That assumes that two versions of an answer don't share a tag, though someone who writes the links could make them share one on purpose. That the tag is the first 64 bits of the answer's SHA-256 is only tested.
 - **Registering.** A request changes only the device that it names, and only if it gets 2.01, 2.04 or 2.02. It's only tested which requests are accepted, and that `lt`, `base` and the sender's address are read correctly.

@@ -121,7 +121,10 @@ fn respond(file: Directory, registry: Registry, request: Message, now: Monotonic
         == [result.options[0]]
   }
 
-  claim if protocol.asks_for_links(request) and protocol.has_valid_query(request) {
+  claim if protocol.asks_for_links(request) and protocol.asks_for_paging(request) { fails :paging }
+  claim if protocol.asks_for_links(request)
+      and protocol.has_valid_query(request)
+      and not protocol.asks_for_paging(request) {
     filters_of(request) returns filters
       and succeeds == protocol.block_exists(request, registry.answer(file, filters, now))
       and (succeeds or fails :bad_block_size or fails :past_the_end)
@@ -134,6 +137,7 @@ fn respond(file: Directory, registry: Registry, request: Message, now: Monotonic
   }
 
   if refusal_of(request) is some(refusal) { fail refusal }
+  if wants_paging(request) { fail :paging }
   position = position_of(request) else fail :bad_block_size
   answer = registry.answer(file, filters_of(request), now)
   block = blocks.cut(answer, position) else fail :past_the_end
@@ -150,6 +154,21 @@ fn respond(file: Directory, registry: Registry, request: Message, now: Monotonic
   }
 
   Response { code: :content, options, payload: block.bytes }
+}
+
+// As filters, `page` and `count` would tell an RFC 9176 client that nothing matches.
+fn wants_paging(request: Message) -> Bool {
+  claim result == protocol.asks_for_paging(request)
+
+  request.values(:uri_path) == ["rd-lookup", "res"]
+    and request.queries().any(query => is_for_paging(query))
+}
+
+fn is_for_paging(query: [u8]) -> Bool {
+  claim result == (protocol.is_named(query, "page") or protocol.is_named(query, "count"))
+
+  (name, _) = query.cut('=')
+  name.lower_ascii() is "page" | "count"
 }
 
 fn filters_of(request: Message) -> List<Filter> fails Refusal {

@@ -63,7 +63,7 @@ pub spec fn asks_for_paging(request: Message) -> Bool {
     and any query in queries(request) { is_named(query, "page") or is_named(query, "count") }
 }
 
-spec fn is_named(query: [u8], name: [u8]) -> Bool {
+pub spec fn is_named(query: [u8], name: [u8]) -> Bool {
   (query.size == name.size or query.get(name.size) == '=')
     and every i in 0..name.size { query[i].lower_ascii() == name[i] }
 }

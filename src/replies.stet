@@ -10,6 +10,7 @@ pub table Refusal      | code: Code              | reason: Str {
   wrong_format         | :not_acceptable         | "only link-format"
   nameless_filter      | :bad_request            | "filter has no name"
   too_many_filters     | :bad_request            | "too many filters"
+  paging               | :bad_request            | "no paging"
   bad_block_size       | :bad_request            | "bad block size"
   past_the_end         | :bad_request            | "no such block"
   only_post            | :method_not_allowed     | "only POST"
