@@ -162,6 +162,14 @@ test "a file is refused if a link's address is commented out and its attributes 
   })
 }
 
+test "an error's line counts a lone CR, and counts a CR LF once" {
+  (first, second) = each(("\r", "\r"), ("\r\n", "\r"), ("\r\n", "\r\n"))
+  with_server(() => {
+    complaint = complaint_about("<coap://h/a>{first}<coap://h/b>{second}oops")
+    expect complaint.contains("on line 3, column 1\"")
+  })
+}
+
 test "the server stops cleanly when it's told to" {
   with_server(() => {
     since = checkpoint()
