@@ -293,3 +293,39 @@ test "whichever lines are commented out, a link only gets its own attributes" (
     expect links_in(text) == links
   }
 }
+
+// ## Where an error is
+
+// There's one for each place where the parser can refuse a file.
+table Mistake     | text: Str        | column: Int {
+  no_link         | "oops"           | 1
+  open_address    | "<a:"            | 4
+  bad_address     | "<a b>"          | 2
+  bad_base        | "@base </x>"     | 8
+  no_name         | "<a:>;="         | 6
+  href            | "<a:>;href=x"    | 6
+  no_anchor       | "<a:>;anchor"    | 12
+  no_value        | "<a:>;t="        | 8
+  run_on          | "<a:>;t=x<b:>"   | 8
+  open_quote      | `<a:>;t="é";u="` | 14
+  line_in_quotes  | "<a:>;t=\"\r\""  | 8
+  stray_attribute | "#<a:>\r\t;obs"  | 2
+}
+
+test "any error gives its line and column, however the lines end" (
+  earlier: List<(Bool, LineEnd)>,
+  last_end: LineEnd,
+) {
+  var text = ""
+  for (is_blank, end) in earlier {
+    // Nothing between a CR and an LF would make them one ending.
+    if not is_blank or (text.ends_with("\r") and end is :lf) { text.add("<a:> # é") }
+    text.add(end.text)
+  }
+
+  for mistake in Mistake.all {
+    line = earlier.size + if mistake is :stray_attribute { 2 } else { 1 }
+    failure = failure_in("{text}{mistake.text}{last_end.text}")
+    expect failure?.line == line and failure?.column == mistake.column
+  }
+}
