@@ -22,7 +22,8 @@
 - The file's links may come to 4 MiB as they're sent, which is about 40,000 of them. A file with more is invalid.
 - So that a bad edit can't use up the server's memory or time, the file may have 32 MiB, an address or anchor and its base may come to 4 MiB as they're written, and the bases may come to 256 MiB when each is counted once for every address and anchor under it.
 - A file is also invalid if it isn't UTF-8, or has a relative address with no `@base` before it, a CoAP address or anchor with no host, an address, anchor or base that needs percent-encoding, an attribute named `href`, or a line break or a control character other than a tab inside quotes. As in RFC 6690, those are ASCII's.
-- A comment ends at an LF or a CR. After a name or an unquoted value, it needs a space before it, since a `#` that touches one belongs to it.
+- An LF, a CR LF and a lone CR each end one line, even when they're mixed. An error's column counts characters.
+- A comment ends with its line. After a name or an unquoted value, it needs a space before it, since a `#` that touches one belongs to it.
 - A value that has a `<` or ends in `@base` needs quotes, though RFC 6690 doesn't ask for them. Without them the file is invalid, since the value may have run into the next link or base.
 - What needs percent-encoding is as in RFC 3986, and not as in a browser. So it includes `^`, `{`, `|`, `}`, a bracket that isn't around the host, a second `#`, and a `%` that begins no escape.
 - A host is invalid if it has a percent escape or an IPv6 zone, or is a number that isn't a plain IPv4 address, such as `1234` or `192.168.001.010`.

@@ -142,6 +142,7 @@ The limits in NOTES.md on the size of the file, of each address and of the bases
 
 - Resolving addresses: on examples from RFC 3986, on every short path against a separate model, and with every byte in each part of an address.
 - Reading whole files, with random devices, comments, line endings and missing commas, against the links that were written in them, and with any of their lines commented out.
+- The line and column of each kind of error, after any mix of line endings.
 - The layout of CoAP messages against examples from RFC 7252, and how each invalid request is refused or ignored.
 - Random runs of registering with and without labels, refreshing, leaving and waiting, against a separate model.
 - Random runs of edits to the file, with and without a new size or date: a valid one is in use within ten seconds, and then adds nothing to the log.

@@ -83,6 +83,24 @@ pub fn parse(text: Str, fixed_base: Base? = none) -> List<Link>
   links
 }
 
+// Use this and not the Scanner's own errors, which don't count a lone CR as the end of a line.
+fn error_at(input: Scanner, offset: Size, message: Str) -> ParseError {
+  before = input.text.first_bytes(offset)
+  line = 1 + before.count("\n") + before.count("\r") - before.count("\r\n")
+  line_start = if before.bytes.find_last_where(byte => line_ends.has(byte)) is some(end) {
+    end + 1
+  } else {
+    0
+  }
+
+  column = 1 + before.last_bytes(before.size - line_start).char_count()
+  ParseError { message, offset, line, column }
+}
+
+fn error_here(input: Scanner, message: Str) -> ParseError {
+  error_at(input, input.offset(), message)
+}
+
 // Resolves a reference that was read at the offset `start`.
 fn resolve_at(
   input: Scanner,
@@ -98,12 +116,12 @@ fn resolve_at(
   claim if base is none and address.is_resolved(reference) { succeeds and result == reference }
 
   if base is some(device) { budget.spend_on_base(device.text.size) }
-  address.resolve(base, reference) catch problem { fail input.error_at(start, problem.message) }
+  address.resolve(base, reference) catch problem { fail error_at(input, start, problem.message) }
 }
 
 fn read_base(edit input: Scanner) -> Base {
   (start, text) = read_brackets(edit input)
-  Base(text) catch problem { fail input.error_at(start, problem.message) }
+  Base(text) catch problem { fail error_at(input, start, problem.message) }
 }
 
 fn read_link(edit input: Scanner, base: Base?, edit budget: Budget) -> Link {
@@ -149,10 +167,10 @@ fn read_brackets(edit input: Scanner) -> (Size, Text) {
     }
   }
 
-  if not eat_token(edit input, "<") { fail input.error("expected `<`") }
+  if not eat_token(edit input, "<") { fail error_here(input, "expected `<`") }
   start = input.offset()
   reference = copy input.eat_until_one_of(address_ends)
-  if not input.eat(">") { fail input.error("expected `>`") }
+  if not input.eat(">") { fail error_here(input, "expected `>`") }
   (start, reference)
 }
 
@@ -207,11 +225,11 @@ fn read_attribute(edit input: Scanner, base: Base?, edit budget: Budget) -> Attr
   _ = skip_to_token(edit input)
   start = input.offset()
   name = input.eat_while(name_bytes).lower_ascii()
-  if name.is_empty() { fail input.error("expected the name of an attribute") }
+  if name.is_empty() { fail error_here(input, "expected the name of an attribute") }
 
   // Filters use this name for the address, so RFC 6690 reserves it.
   if name == "href" {
-    fail input.error_at(start, "an attribute can't be named href")
+    fail error_at(input, start, "an attribute can't be named href")
   }
 
   prove every original: Attribute {
@@ -227,7 +245,7 @@ fn read_attribute(edit input: Scanner, base: Base?, edit budget: Budget) -> Attr
   if name != "anchor" { return Attribute { name, value } }
 
   // An anchor is an address too: that of the resource which the link is from.
-  if value is :flag { fail input.error("expected a value") }
+  if value is :flag { fail error_here(input, "expected a value") }
   anchor = resolve_at(input, start, base, value.bytes(), edit budget)
   Attribute { name, value: :quoted(anchor.into_bytes()) }
 }
@@ -258,11 +276,12 @@ fn read_value(edit input: Scanner) -> Value {
   if input.peek_byte() == '"' { return :quoted(read_quoted(edit input)) }
   start = input.offset()
   bare = input.eat_while(bare_value_bytes)
-  if bare.is_empty() { fail input.error("expected a value") }
+  if bare.is_empty() { fail error_here(input, "expected a value") }
 
   // Commas are optional here, so these may be the start of what follows the value, or part of it.
   if bare.has('<') or bare.ends_with("@base") {
-    fail input.error_at(
+    fail error_at(
+      input,
       start,
       "a value needs quotes, or a comma or a space before the next link or @base",
     )
@@ -272,11 +291,11 @@ fn read_value(edit input: Scanner) -> Value {
 }
 
 fn read_quoted(edit input: Scanner) -> List<u8> {
-  unquoted = quoting.unquote(input.rest) else fail input.error("this quote is never closed")
+  unquoted = quoting.unquote(input.rest) else fail error_here(input, "this quote is never closed")
 
   // Without this, a forgotten quote would swallow the links on the following lines.
   if unquoted.value.any(is_control) {
-    fail input.error("a quoted value can't hold a line break or a control character")
+    fail error_here(input, "a quoted value can't hold a line break or a control character")
   }
 
   _ = input.eat(input.rest.first_bytes(unquoted.size))
@@ -306,7 +325,7 @@ fn skip_to_token(edit input: Scanner) -> Bool {
 
   // Without this, the attribute would go to the link before the one that's commented out.
   if skipped_address and input.peek_byte() == ';' {
-    fail input.error("this attribute follows an address that's commented out")
+    fail error_here(input, "this attribute follows an address that's commented out")
   }
 
   not input.is_at_end()

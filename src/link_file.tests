@@ -318,7 +318,7 @@ test "any error gives its line and column, however the lines end" (
 ) {
   var text = ""
   for (is_blank, end) in earlier {
-    // Nothing between a CR and an LF would make them one ending.
+    // A CR and an LF with nothing between them would be one ending.
     if not is_blank or (text.ends_with("\r") and end is :lf) { text.add("<a:> # é") }
     text.add(end.text)
   }
