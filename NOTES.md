@@ -1,7 +1,7 @@
 # Notes
 
 ## Open questions
-- **Is it right to refuse the labels `href` and a relative `anchor`?** The ticket makes every other parameter a label, but these clash with rules 2 and 4. A filter on `href` sees the link's address, so it could never find such a label, and an anchor is an address, so it has to be absolute. Both get 4.00 for now. An absolute `anchor` is taken.
+None.
 
 ## Rules that must always hold
 1. Blocks that carry the same version tag join into exactly the full answer, whatever sizes I ask for, and even if the links change, devices come and go, or the server restarts meanwhile.
@@ -45,6 +45,7 @@
 - A parameter's name is in lower case, so `EP` is a bad label. A refresh takes only `lt` and `base`, and a `DELETE` takes none. `lt` may have leading zeros.
 - A label's value is all that follows the first `=`. It may not have a tab, though a quoted value in a link may. Like any part of a query, a label of over 255 bytes gets 4.02.
 - A label is checked even if no link would get it. A link's own attribute keeps a label off even if it has no value.
+- The labels `href` and a relative `anchor` get 4.00, since they would break rules 2 and 4.
 - An `anchor` label is sent as any absolute anchor is, so `COAP://Hub/a/../b` becomes `coap://hub/b`.
 - A bad name in a path is 4.00, even for a `DELETE`, and so is the empty one in `/rd/`. A longer path is 4.04.
 - If a request has several faults, the first of these applies: 4.02, 5.05, 4.05, 4.15, 4.00, 4.04 for a name that isn't registered, 5.03.

@@ -57,6 +57,8 @@ That prints `<coap://127.0.0.1:PORT/on>;rt=fan;ep="fan"`, with the port that it 
 
 - NAME is 1 to 63 ASCII letters, digits and `-._:`, and begins with a letter or a digit. Case matters.
 - Either POST may give `lt`, a lifetime of 1 to 4294967295 seconds, and `base`, which is like an `@base`. A refresh keeps the last ones given. If none was, the lifetime is 90000, and the base is the latest sender's address. Relative addresses and anchors follow the base.
+- A tool that refreshes for a device has to give `base`, if none was given before.
+- A flood of lookups can delay a refresh, so a device should refresh well before its lifetime is up.
 - The links are written as in the file, but with no `@base` line and no `ep` attribute, and have to fit one datagram.
 - A bad name, parameter, label or payload gets 4.00 with a reason, and links with a Content-Format other than 40 get 4.15.
 - There's room for 10,000 registrations and 4 MiB of their links. A request that would go over gets 5.03, and nobody is evicted.
@@ -100,11 +102,13 @@ That prints `<coap://127.0.0.1:PORT/on>;rt=light;room="hall";ep="lamp"`.
 
 A link has to meet every filter. `rt`, `if`, `rel`, `rev` and `ct` are lists, so one of their words is enough to match.
 
+Filters compare bytes, so `href=coap://h/a` misses `coap://h:5683/a`. A final `*` is always a wildcard.
+
 There's no paging. On `/rd-lookup/res`, a part of the query named `page` or `count`, in any case and with or without a value, gets 4.00. On `/.well-known/core` both are filters, and both may be attributes or labels.
 
 ## Blocks
 
-Ask for a block with the Block2 option (RFC 7959), in any size from 16 to 1,024 bytes. Without it, an answer of over 1,024 bytes comes in blocks of that size. Each block has the whole answer's size in Size2, and its version tag in ETag. If the tag changes, or a later block is refused with 4.00, the answer has changed, so start again from block 0.
+Ask for a block with the Block2 option (RFC 7959), in any size from 16 to 1,024 bytes. Without it, an answer of over 1,024 bytes comes in blocks of that size. Each block has the whole answer's size in Size2, and its version tag in ETag. If the tag changes, or a later block is refused with 4.00, the answer has changed, so start again from block 0. A long answer may never finish while its links keep changing, and a narrower filter is the way out.
 
 Each block is worked out afresh, which takes about 1.5 ms for 10,000 links.
 
