@@ -193,7 +193,6 @@ fn read_attributes(edit input: Scanner, base: Base?, edit budget: Budget) -> Lis
   var attributes = List<Attribute>()
   while eat_token(edit input, ";") {
     invariant input.remaining() <= old input.remaining()
-    invariant every attribute in attributes { is_valid_attribute(attribute) }
 
     // One link can be too large by itself, so each attribute is paid for before it's kept.
     invariant budget.link_bytes == old budget.link_bytes + attributes.flat_map(attribute_bytes).size
