@@ -122,8 +122,8 @@ The proofs assume the claims of Stet's own libraries, and that memory and time d
 These rules are proved, apart from what each says is only tested:
 
 - **Filters.** Each part of a query that isn't empty is one filter. An answer has exactly the links that meet every filter: the file's, and then those of each device whose lifetime isn't up, in order of name.
-- **Requests.** A valid lookup gets 2.05 if its block exists, and 4.00 if it doesn't. No other datagram gets 2.05. Every reply but a reset has its request's id and token. How an invalid request is refused is only tested.
-- **Paging.** A request to `/rd-lookup/res` with `page` or `count` in its query isn't a valid lookup, and never gets 2.05. If its method and options are acceptable, it gets 4.00 with the reason `no paging`.
+- **Requests.** A valid lookup gets 2.05 if its block exists, and 4.00 if it doesn't. No other datagram gets 2.05. Every reply but a reset has its request's id and token. Apart from paging, how an invalid request is refused is only tested.
+- **Paging.** A request to `/rd-lookup/res` whose query has a part named `page` or `count` isn't a valid lookup, and never gets 2.05. If its method and options are acceptable, it gets 4.00 with the reason `no paging`.
 - **Blocks.** A 2.05 has the block that was asked for, no larger than was asked, and the answer's tag. If the caller asked for blocks or needs them, it also says which block it is, whether more follow, and the whole answer's size.
 - **Joining blocks.** Consecutive blocks with the same tag join into exactly the full answer, even if their sizes differ. That assumes that two versions of an answer don't share a tag, though someone who writes the links could make them share one on purpose. That the tag is the first 64 bits of the answer's SHA-256 is only tested.
 - **Registering.** A request changes only the device that it names, and only if it gets 2.01, 2.04 or 2.02. It's only tested which requests are accepted, and that `lt`, `base` and the sender's address are read correctly.
