@@ -66,9 +66,7 @@ expect change_for("POST /rd/a", " ") fails :refresh_with_payload
 expect change_for("POST /rd?ep=a", ['#', 0xff]) fails :bad_links
 
 fn with_format(line: Str, format: [u8]) -> Change {
-  var message = request(line)
-  message.options.push(Option { number: 12, value: format })
-  Change.from_request(message)
+  Change.from_request(request(line, options: [Option { number: 12, value: format }]))
 }
 
 test "a registration's Content-Format has to be 40" {

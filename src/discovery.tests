@@ -6,9 +6,9 @@ import ./registering
 
 const no_links = Directory([])
 
-fn reply_to(file: Directory, datagram: [u8]) -> Message? {
+fn reply_to(file: Directory, sent: Message) -> Message? {
   var registry = Registry()
-  match outcome_of(file, registry, datagram, at(0s)) {
+  match outcome_of(file, registry, coap.encode(sent), at(0s)) {
     :silence => none
     :reply(message) => message
     :for_registry(request) => registering.reply_to(edit registry, request, from_port(1), at(0s))
@@ -17,15 +17,14 @@ fn reply_to(file: Directory, datagram: [u8]) -> Message? {
 
 fn option(number: u16, value: [u8]) -> Option { Option { number, value } }
 
-// A GET of /.well-known/core, with more options.
-fn get(options: [Option], kind: coap.Kind = :confirmable) -> List<u8> {
-  coap.encode(Message {
-    header: Header { kind, code: 0x01, id: 7 },
-    options: [option(11, ".well-known"), option(11, "core")] + options,
-  })
+const lookup_line = "GET /.well-known/core"
+
+fn reply(directory: Directory, options: [Option]) -> Message {
+  reply_to(directory, helpers.request(lookup_line, options: options))
+    else panic("a request gets a reply")
 }
 
-fn code_for(options: [Option]) -> u8? { reply_to(no_links, get(options))?.header.code }
+fn code_for(options: [Option]) -> u8 { reply(no_links, options).header.code }
 
 test "the host, the port and elective options make no difference" {
   expect code_for([option(3, "finder.local"), option(7, [0x16, 0x33])]) == 0x45
@@ -40,7 +39,10 @@ test "a critical option that's unknown, repeated or the wrong size is 4.02" {
     [option(3, [])],
   )
   expect code_for(options) == 0x82
-  expect reply_to(no_links, get(options, :non_confirmable)) is none
+
+  var request = helpers.request(lookup_line, options: options)
+  request.header.kind = :non_confirmable
+  expect reply_to(no_links, request) is none
 }
 
 test "only link-format is acceptable" {
@@ -57,15 +59,12 @@ test "a request for a proxy is 5.05" {
 
 test "a registration in blocks is 4.02, and one for a proxy is 5.05" {
   (extra, code) = each<(Option, u8)>((option(27, []), 0x82), (option(39, "http"), 0xa5))
-  var request = helpers.request("POST /rd?ep=lamp", "<a>")
-  request.options.push(extra)
-  expect reply_to(no_links, coap.encode(request))?.header.code == code
+  request = helpers.request("POST /rd?ep=lamp", "<a>", [extra])
+  expect reply_to(no_links, request)?.header.code == code
 }
 
 test "no reply draws a reply" (message: Message) {
-  if reply_to(no_links, coap.encode(message)) is some(reply) {
-    expect reply_to(no_links, coap.encode(reply)) is none
-  }
+  if reply_to(no_links, message) is some(reply) { expect reply_to(no_links, reply) is none }
 }
 
 // A directory whose whole answer has this many bytes.
@@ -73,10 +72,6 @@ fn directory_of_size(size: Int) -> Directory {
   Directory([
     Link { address: "a:{List.filled_by(size, i => "{i}").join("").first_bytes(size - 4)}" },
   ])
-}
-
-fn reply(directory: Directory, options: [Option]) -> Message {
-  reply_to(directory, get(options)) else panic("a request gets a reply")
 }
 
 const home = """

@@ -1,4 +1,4 @@
-// Values that the tests of registering share.
+// Values that the tests share.
 import addr { Endpoint }
 import ./coap { Header, Message, Option }
 
@@ -7,14 +7,18 @@ pub fn at(time: Duration) -> MonotonicTime { MonotonicTime.distant_past() + time
 pub fn from_port(port: u16) -> Endpoint { Endpoint { address: :v4(0x7f00_0001), port } }
 
 // A confirmable request, from a line such as "POST /rd?ep=lamp&lt=60".
-pub fn request(line: Str, payload: [u8] = []) -> Message {
+pub fn request(line: Str, payload: [u8] = [], options: [Option] = []) -> Message {
   (method, target) = line.cut_text(" /")
   index = ["GET", "POST", "PUT", "DELETE"].find(method) else panic("the method is known")
   (path, query) = (target else panic("the line has a path")).cut('?')
-  var options = path.split('/').map(part => Option { number: 11, value: part.bytes })
+  var uri = path.split('/').map(part => Option { number: 11, value: part.bytes })
   if query is some(parts) {
-    options.append(parts.split('&').map(part => Option { number: 15, value: part.bytes }))
+    uri.append(parts.split('&').map(part => Option { number: 15, value: part.bytes }))
   }
 
-  Message { header: Header { kind: :confirmable, code: u8(index + 1), id: 7 }, options, payload }
+  Message {
+    header: Header { kind: :confirmable, code: u8(index + 1), id: 7 },
+    options: uri + options,
+    payload,
+  }
 }

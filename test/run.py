@@ -17,7 +17,9 @@ COMMAND = [os.environ["PROGRAM"], "--listen", "127.0.0.1:0", "--links", "home.li
 MAX_ANSWER_SIZE = 4 << 20
 MAX_FILE_SIZE = 32 << 20
 ETAG, URI_PATH, URI_QUERY, BLOCK2, SIZE2 = 4, 11, 15, 23, 28
-POST, DELETE, CREATED, DELETED, CHANGED, NO_ROOM = 0x02, 0x04, 0x41, 0x42, 0x44, 0xA3
+GET, POST, DELETE = 0x01, 0x02, 0x04
+CREATED, DELETED, CHANGED, NO_ROOM = 0x41, 0x42, 0x44, 0xA3
+CORE = "/.well-known/core"
 rng = random.Random(1)
 
 
@@ -48,20 +50,20 @@ def server(text):
         yield client
 
 
-def request(queries, number, exponent):
-    options = [(URI_PATH, b".well-known"), (URI_PATH, b"core")]
-    options += [(URI_QUERY, query.encode()) for query in queries]
-    options += [(BLOCK2, (number << 4 | exponent).to_bytes(3, "big"))]
-    return encode(0x01, options)
+def request(method, target, payload="", block2=None):
+    """Returns a confirmable request with a random id and token, for a target such as /rd?ep=a."""
+    path, _, query = target.partition("?")
+    options = [(URI_PATH, part.encode()) for part in path.split("/")[1:]]
+    options += [(URI_QUERY, part.encode()) for part in query.split("&") if part]
+    if block2 is not None:
+        options.append((BLOCK2, block2.to_bytes(3, "big")))
 
-
-def encode(method, options):
     out, previous = bytes([0x44, method]) + rng.randbytes(6), 0
     for option, value in options:
         out += bytes([(option - previous) << 4 | min(len(value), 13)])
         out += (bytes([len(value) - 13]) if len(value) >= 13 else b"") + value
         previous = option
-    return out
+    return out + (b"\xff" + payload.encode() if payload else b"")
 
 
 def exchange(client, datagram):
@@ -76,7 +78,8 @@ def exchange(client, datagram):
 
 
 def get_block(client, queries, number, exponent):
-    reply = exchange(client, request(queries, number, exponent))
+    target = f"{CORE}?{'&'.join(queries)}"
+    reply = exchange(client, request(GET, target, block2=number << 4 | exponent))
     assert reply[:2] == b"\x64\x45", reply
     options, option, rest = {}, 0, reply[8:]
     while rest and rest[0] != 0xFF:
@@ -142,7 +145,7 @@ def check_against_model():
 def check_flood_and_reload():
     with server("<coap://old/>") as client:
         for count in range(50_000):
-            datagram = bytearray(request(["rt=a*", "href=coap://old/"], 0, 0))
+            datagram = bytearray(request(GET, f"{CORE}?rt=a*&href=coap://old/", block2=0))
             datagram[rng.randrange(len(datagram))] = rng.randrange(256)
             client.send(datagram[: rng.randrange(80)])
             if count % 100 == 0:
@@ -175,7 +178,8 @@ def check_files_of_one_size_and_date():
 def check_largest_datagram():
     with server("<coap://a/>") as client:
         # If the longer one were answered, its reply would come first.
-        too_long, longest = [(request([], 0, 0) + b"\xff").ljust(size) for size in [1501, 1500]]
+        head = request(GET, CORE, block2=0) + b"\xff"
+        too_long, longest = [head.ljust(size) for size in [1501, 1500]]
         client.settimeout(30)
         client.send(too_long)
         client.send(longest)
@@ -265,15 +269,8 @@ def check_cost_of_long_addresses():
                 check_refused_reload(text, "last good value is kept", 150)
 
 
-def change_request(method, target, payload=""):
-    path, _, query = target.partition("?")
-    options = [(URI_PATH, part.encode()) for part in path.split("/")[1:]]
-    options += [(URI_QUERY, part.encode()) for part in query.split("&") if part]
-    return encode(method, options) + (b"\xff" + payload.encode() if payload else b"")
-
-
 def change(client, method, target, payload=""):
-    return exchange(client, change_request(method, target, payload))[1]
+    return exchange(client, request(method, target, payload))[1]
 
 
 def check_senders_on_ipv6():
@@ -299,10 +296,10 @@ def check_damaged_changes():
     with server("") as client:
         assert change(client, POST, "/rd?ep=kept", "<a:>") == CREATED
         samples = [
-            change_request(POST, "/rd?ep=lamp&lt=1&base=coap://h/v1/", '<on>;anchor="..";t="\\""'),
-            change_request(POST, '/rd?ep=lamp&room=Küche "1"&anchor=coap://h/', "<a>;room,<b>"),
-            change_request(POST, "/rd/lamp?lt=60&base=coap://[::1]:1"),
-            change_request(DELETE, "/rd/lamp"),
+            request(POST, "/rd?ep=lamp&lt=1&base=coap://h/v1/", '<on>;anchor="..";t="\\""'),
+            request(POST, '/rd?ep=lamp&room=Küche "1"&anchor=coap://h/', "<a>;room,<b>"),
+            request(POST, "/rd/lamp?lt=60&base=coap://[::1]:1"),
+            request(DELETE, "/rd/lamp"),
         ]
         for count in range(50_000):
             datagram = bytearray(rng.choice(samples))
@@ -336,7 +333,7 @@ def check_most_labels():
     # Half labels and half links is about the most that one datagram can stand for.
     names = [first + second for first in "abcdfg" for second in string.ascii_lowercase][:148]
     target = "/rd?ep=a&base=coap://h" + "".join(f"&{name}=x" for name in names)
-    datagram = change_request(POST, target, "<>" * 364)
+    datagram = request(POST, target, "<>" * 364)
     assert len(datagram) == 1500
     link = written("coap://h", [(name, "x") for name in names] + [("ep", "a")])
 
