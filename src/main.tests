@@ -28,6 +28,80 @@ fn with_server(links: Str = lamp_file, scenario: fn()) {
 // Returns the reply, which is empty if there was none.
 fn send(client: Str, datagram: [u8]) -> List<u8> { write_bytes(client, datagram, 100ms).bytes() }
 
+// Sends a request such as "POST /rd?ep=lamp", and returns its reply.
+fn ask(
+  line: Str,
+  payload: Str = "",
+  client: Str = "phone",
+  options: [coap.Option] = [],
+) -> Message {
+  coap.decode(send(client, coap.encode(helpers.request(line, payload, options))))
+}
+
+fn code_for(line: Str, payload: Str = "", client: Str = "phone") -> u8 {
+  ask(line, payload, client).header.code
+}
+
+// Expects the same 2.05 from each path, and returns it.
+fn look_up_on_both_paths(query: Str) -> Message {
+  reply = ask("GET /.well-known/core?{query}")
+  expect reply.header.code == 0x45 and ask("GET /rd-lookup/res?{query}") == reply
+  reply
+}
+
+// The links that both paths give for this query.
+fn found(query: Str) -> Text { look_up_on_both_paths(query).payload.utf8_lossy() }
+
+data Received { tag: List<u8>, payload: List<u8>, has_more: Bool }
+
+data PastTheEnd {}
+
+// Fetches one 16-byte block of an answer.
+fn block_of(query: Str, number: u32, client: Str = "phone") -> Received
+    fails PastTheEnd | coap.Malformed {
+  options = [coap.number_option(:block2, number * 16)]
+  reply = ask("GET /.well-known/core?{query}", client: client, options: options)
+  if number > 0 and reply.header.code == 0x80 and reply.payload == "no such block" {
+    fail PastTheEnd {}
+  }
+
+  expect reply.header.code == 0x45
+  [tag] = reply.values(:etag) else panic("a block has one tag")
+  block_option = reply.number(:block2) else panic("a block has this option")
+  Received { tag, payload: reply.payload, has_more: (block_option & 8) != 0 }
+}
+
+// Fetches every block, and starts again whenever the answer changes, as a caller should.
+fn found_in_blocks(query: Str, client: Str = "phone", may_shrink: Bool = false) -> Text {
+  var received = List<Received>()
+  while received.last()?.has_more != false {
+    block = block_of(query, u32(received.size), client) catch PastTheEnd(_) {
+      expect may_shrink
+      received.clear()
+      continue
+    }
+
+    if received.all(earlier => earlier.tag == block.tag) {
+      received.push(block)
+    } else {
+      received.clear()
+    }
+  }
+
+  concat(received.map(block => block.payload[..])).utf8_lossy()
+}
+
+// Returns what the server prints as it refuses to start with these links.
+fn complaint_about(links: Str) -> Text {
+  write_file("bad.links", links)
+  refused = run_command("--listen 127.0.0.1:8091 --links bad.links")
+  expect refused.exit_code == 2
+  refused.stderr
+}
+
+// ## Exact bytes
+
+// These datagrams are built by hand, so that they don't depend on the server's own encoder.
 const core_path = concat([[0xbb], ".well-known", [0x04], "core"])
 
 test "a request is answered in kind, with its id and its token" {
@@ -140,14 +214,6 @@ test "the server doesn't start with a file that's missing or invalid" {
   })
 }
 
-// Returns what the server prints as it refuses to start with these links.
-fn complaint_about(links: Str) -> Text {
-  write_file("bad.links", links)
-  refused = run_command("--listen 127.0.0.1:8091 --links bad.links")
-  expect refused.exit_code == 2
-  refused.stderr
-}
-
 test "a file is refused if a link's address is commented out and its attributes aren't" {
   (links, place) = each(
     ("@base <coap://h>\n</x>;rt=temp\n#</y>\n  ;rt=light\n", "on line 4, column 3"),
@@ -157,7 +223,7 @@ test "a file is refused if a link's address is commented out and its attributes 
     since = checkpoint()
     write_file("home.links", links)
     wait(7s)
-    expect fetch_all("phone") == lamp_answer
+    expect found_in_blocks("rt=light") == lamp_answer
     expect since.was_logged(place) and complaint_about(links).contains(place)
   })
 }
@@ -180,72 +246,30 @@ test "the server stops cleanly when it's told to" {
 
 // ## Transfers
 
-data Received { tag: List<u8>, payload: List<u8>, has_more: Bool }
-
-data PastTheEnd {}
-
-// Fetches one 16-byte block of the lights.
-fn fetch(client: Str, number: u8) -> Received fails PastTheEnd | coap.Malformed {
-  query = concat([[0x48], "rt=light"])
-  request = concat([[0x40, 0x01, 0, number], core_path, query, [0x81, number * 16]])
-  reply = coap.decode(send(client, request))
-  if number > 0 and reply.header.code == 0x80 and reply.payload == "no such block" {
-    fail PastTheEnd {}
-  }
-
-  expect reply.header.code == 0x45
-  block_option = reply.number(:block2) else panic("a block has this option")
-  Received {
-    tag: reply.values(:etag)[0],
-    payload: reply.payload,
-    has_more: (block_option & 8) != 0,
-  }
-}
-
-// Fetches all the lights, and starts again whenever the answer changes, as a caller should.
-fn fetch_all(client: Str, may_shrink: Bool = false) -> Text {
-  var received = List<Received>()
-  while received.last()?.has_more != false {
-    block = fetch(client, u8(received.size)) catch PastTheEnd(_) {
-      expect may_shrink
-      received.clear()
-      continue
-    }
-
-    if received.all(earlier => earlier.tag == block.tag) {
-      received.push(block)
-    } else {
-      received.clear()
-    }
-  }
-
-  concat(received.map(block => block.payload[..])).utf8_lossy()
-}
-
 // Both of its blocks differ from lamp_answer's, so a mix of the two would show.
 const bulb_answer = "<coap://bulb/up>;rt=light;obs"
 
 test "a transfer goes on after a restart, from another address, and after an edit to other links" {
   with_server(() => {
-    first = fetch("phone", 0)
+    first = block_of("rt=light", 0)
     kill()
     start([])
     reload_config([("home.links", "{lamp_file} </heat>;rt=temperature")])
-    expect send("phone", concat([[0x40, 0x01, 0, 1], core_path])).ends_with("rt=temperature")
+    expect found("").ends_with("rt=temperature")
 
     udp_connect_to("tablet", scenarios.port)
-    second = fetch("tablet", 1)
+    second = block_of("rt=light", 1, "tablet")
     expect second.tag == first.tag and first.payload + second.payload == lamp_answer
   })
 }
 
 test "an edit is noticed without a signal, and changes the tag" {
   with_server(() => {
-    before = fetch("phone", 1)
+    before = block_of("rt=light", 1)
     write_file("home.links", bulb_answer)
     wait(7s)
-    expect fetch("phone", 1).tag != before.tag
-    expect fetch_all("phone") == bulb_answer
+    expect block_of("rt=light", 1).tag != before.tag
+    expect found_in_blocks("rt=light") == bulb_answer
   })
 }
 
@@ -254,17 +278,17 @@ test "a file that's invalid, empty or gone leaves the last good links in use" {
     since = checkpoint()
     reload_config([("home.links", "{bulb_answer};title=\"")])
     expect since.was_logged("this quote is never closed")
-    expect fetch_all("phone") == lamp_answer
+    expect found_in_blocks("rt=light") == lamp_answer
 
     reload_config([("home.links", "")])
-    expect fetch_all("phone") == lamp_answer
+    expect found_in_blocks("rt=light") == lamp_answer
 
     remove_file("home.links")
     wait(7s)
-    expect fetch_all("phone") == lamp_answer
+    expect found_in_blocks("rt=light") == lamp_answer
 
     reload_config([("home.links", bulb_answer)])
-    expect fetch_all("phone") == bulb_answer
+    expect found_in_blocks("rt=light") == bulb_answer
   })
 }
 
@@ -369,7 +393,7 @@ test "callers who fetch during a reload get the old answer or the new one" (dela
     (answers, _) = simulate(
       only: [],
       () => tasks.all(
-        () => tasks.map_index(3, i => fetch_all("caller-{i}")),
+        () => tasks.map_index(3, i => found_in_blocks("rt=light", "caller-{i}")),
         () => {
           _ = tasks.sleep(Duration.from_ms(delay_ms))
           reload_config([("home.links", bulb_answer)])
@@ -381,29 +405,6 @@ test "callers who fetch during a reload get the old answer or the new one" (dela
 }
 
 // ## Registering
-
-fn ask(
-  line: Str,
-  payload: Str = "",
-  client: Str = "phone",
-  options: [coap.Option] = [],
-) -> Message {
-  var request = helpers.request(line, payload)
-  request.options.extend(options)
-  coap.decode(send(client, coap.encode(request)))
-}
-
-fn code_for(line: Str, payload: Str = "", client: Str = "phone") -> u8 {
-  ask(line, payload, client).header.code
-}
-
-fn look_up(query: Str) -> Message {
-  reply = ask("GET /.well-known/core?{query}")
-  expect reply.header.code == 0x45 and ask("GET /rd-lookup/res?{query}") == reply
-  reply
-}
-
-fn found(query: Str) -> Text { look_up(query).payload.utf8_lossy() }
 
 const clock = "<coap://hub/clock>;rt=time"
 
@@ -435,7 +436,7 @@ test "devices register and are found, and a refresh moves their relative address
   with_lamp_and_fan(() => {
     register_lamp()
     links = lamp_links("coap://lamp.local/v1/")
-    first = look_up("ep=lamp")
+    first = look_up_on_both_paths("ep=lamp")
     expect first.payload.utf8_lossy() == links.join(",")
     expect found("rt") == "{clock},<coap://127.0.0.1:4000/on>;rt=fan;ep=\"fan\",{links[0]}"
 
@@ -444,7 +445,7 @@ test "devices register and are found, and a refresh moves their relative address
     expect code_for("POST /rd/fan", client: "moved") == 0x44
     expect code_for("POST /rd/lamp", client: "moved") == 0x44
     expect found("ep=fan") == `<coap://127.0.0.1:4001/on>;rt=fan;ep="fan"`
-    expect look_up("ep=lamp") == first
+    expect look_up_on_both_paths("ep=lamp") == first
 
     expect code_for("POST /rd/lamp?base=coap://10.0.0.9/v2/") == 0x44
     expect found("ep=lamp") == lamp_links("coap://10.0.0.9/v2/").join(",")
@@ -453,7 +454,7 @@ test "devices register and are found, and a refresh moves their relative address
 
 test "a refused request changes nothing, not even a lifetime" {
   with_lamp_and_fan(() => {
-    before = look_up("")
+    before = look_up_on_both_paths("")
     for query in ["", "?ep=..", "?ep=a&ep=b"] { expect code_for("POST /rd{query}") == 0x80 }
     for bad in ["lt=0", "lt=4294967296", "base=/v3/", "room="] {
       expect code_for("POST /rd?ep=lamp&{bad}") == 0x80
@@ -469,7 +470,7 @@ test "a refused request changes nothing, not even a lifetime" {
     expect code_for("GET /rd") == 0x85 and code_for("POST /rd-lookup/res") == 0x85
     expect code_for("POST /rd/Lamp") == 0x84
     wait(2s)
-    expect look_up("") == before
+    expect look_up_on_both_paths("") == before
   })
 }
 
@@ -495,21 +496,17 @@ test "a device drops out when it falls silent, however the date is changed" {
   })
 }
 
-fn block_of(query: Str, number: u32) -> Message {
-  ask("GET /.well-known/core?{query}", options: [coap.number_option(:block2, number * 16)])
-}
-
 test "a device that leaves changes the tags of just the answers that it was in" {
   with_lamp_and_fan(() => {
     (everything, lamp) = (block_of("", 0), block_of("ep=lamp", 0))
     for _ in 0..2 { expect code_for("DELETE /rd/fan") == 0x42 }
-    expect block_of("", 1).values(:etag)[0] != everything.values(:etag)[0]
+    expect block_of("", 1).tag != everything.tag
 
     whole = lamp_links("coap://lamp.local/v1/").join(",")
     var joined = copy lamp.payload
     for number in 1..whole.size.ceil_div(16) {
       block = block_of("ep=lamp", u32(number))
-      expect block.values(:etag) == lamp.values(:etag)
+      expect block.tag == lamp.tag
       joined.extend(block.payload)
     }
 
@@ -540,11 +537,11 @@ test "callers get whole answers while several devices come and go" (delays_ms: [
     (answers, _) = simulate(
       only: [],
       () => tasks.all(
-        () => tasks.map_index(2, i => fetch_all("caller-{i}", may_shrink: true)),
+        () => tasks.map_index(2, i => found_in_blocks("rt=light", "caller-{i}", may_shrink: true)),
         () => tasks.map_index(2, i => {
           _ = tasks.sleep(Duration.from_ms(delays_ms[i]))
           expect code_for("POST /rd?ep=d{i}", "<a:{i}>;rt=light", "d{i}") == 0x41
-          expect fetch_all("d{i}", may_shrink: true).contains("<a:{i}>")
+          expect found_in_blocks("rt=light", "d{i}", may_shrink: true).contains("<a:{i}>")
           expect code_for("DELETE /rd/d{i}", client: "d{i}") == 0x42
         }),
       ),
@@ -553,7 +550,7 @@ test "callers get whole answers while several devices come and go" (delays_ms: [
     (first, second) = (`,<a:0>;rt=light;ep="d0"`, `,<a:1>;rt=light;ep="d1"`)
     endings: List<Text> = ["", first, second, first + second]
     expect answers.all(answer => endings.any(ending => answer == lamp_answer + ending))
-    expect fetch_all("phone") == lamp_answer
+    expect found_in_blocks("rt=light") == lamp_answer
   })
 }
 
@@ -588,7 +585,7 @@ test "a refresh keeps the labels, and a bad or misplaced label changes nothing" 
     expect code_for("POST /rd/lamp?base=coap://lamp2") == 0x44
     expect found("floor=2&rt=light") == `<coap://lamp2/on>;rt=light;room="hall";floor="2";ep="lamp"`
 
-    before = look_up("")
+    before = look_up_on_both_paths("")
     queries: List<Text> = [
       "room",
       "room=",
@@ -607,7 +604,7 @@ test "a refresh keeps the labels, and a bad or misplaced label changes nothing" 
 
     expect code_for("POST /rd/lamp?room=attic") == 0x80
     expect code_for("DELETE /rd/lamp?room=hall") == 0x80
-    expect look_up("") == before
+    expect look_up_on_both_paths("") == before
   })
 }
 
@@ -621,6 +618,6 @@ test "registering again replaces all the labels, even with none" {
     expect found("ep=lamp") == `<coap://lamp/on>;ep="lamp"`
 
     // This is the tag that the server gave this answer before there were labels.
-    expect codec.hex(look_up("ep=lamp").values(:etag)[0]) == "83c0a4f5b4ab9f3d"
+    expect codec.hex(look_up_on_both_paths("ep=lamp").values(:etag)[0]) == "83c0a4f5b4ab9f3d"
   })
 }
