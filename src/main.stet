@@ -233,7 +233,7 @@ fn serve(socket: net.Socket) -> Bool {
 }
 
 // The exit code is 2 for a bad option or file, and 1 if the socket can't be opened or fails.
-fn main() -> u8 {
+pub fn main() -> u8 {
   Options { listen, links } = cli.read<Options>("finder") catch e { return cli.report(e) }
   file = links.path()
   directory = directory_in(file, io.read(file, max_file_size)) catch e {
