@@ -62,6 +62,15 @@ test refusal_for {
   "POST /rd/a?base=coap://h/>,<a:" => :bad_base
 }
 
+test "the first fault counts, taking `ep`, `base` and `lt` in that order, and then each label" {
+  expect refusal_for("POST /rd?Room=a&lt=0&base=&ep=") == :bad_name
+  expect refusal_for("POST /rd?Room=a&lt=0&base=&ep=a") == :bad_base
+  expect refusal_for("POST /rd?Room=a&lt=0&ep=a") == :bad_lifetime
+  expect refusal_for("POST /rd?ep&ep=a") == :repeated_parameter
+  expect refusal_for("POST /rd?ep=a&room&room=a") == :no_value
+  expect refusal_for("POST /rd?ep=a&room=a&room") == :repeated_parameter
+}
+
 expect change_for("POST /rd/a", " ") fails :refresh_with_payload
 expect change_for("POST /rd?ep=a", ['#', 0xff]) fails :bad_links
 

@@ -5,8 +5,9 @@ import server/scenarios {
   kill, move_clock, reload_config, start, udp_connect_to, udp_listen_at, wait,
 }
 import ./coap
+import ./helpers { option }
 import ./scenes {
-  Delay, ask, block_of, code_for, found, found_in_blocks, lamp_answer, look_up_on_both_paths,
+  Delay, ask, block_of, code_for, found, found_in_blocks, lamp_answer, look_up_on_both_paths, send,
   with_server,
 }
 
@@ -73,7 +74,7 @@ test "a refused request changes nothing, not even a lifetime" {
     }
 
     expect code_for("POST /rd/lamp?lt=1", "<a>") == 0x80
-    plain_text = coap.Option { number: 12, value: [] }
+    plain_text = option(12, [])
     expect ask("POST /rd?ep=lamp", "<a>", options: [plain_text]).header.code == 0x8f
     expect code_for("GET /rd") == 0x85 and code_for("POST /rd-lookup/res") == 0x85
     expect code_for("POST /rd/Lamp") == 0x84
@@ -87,6 +88,31 @@ test "a payload is refused if a link's address is commented out and its attribut
     expect code_for("POST /rd?ep=p&base=coap://p", "</x>;rt=temp") == 0x41
     expect code_for("POST /rd?ep=p&base=coap://p", "</x>;rt=temp\n#</y>\n;rt=light") == 0x80
     expect found("ep=p") == `<coap://p/x>;rt=temp;ep="p"`
+  })
+}
+
+test "an `ep` in the file doesn't reserve a name, and stays when that device leaves" {
+  with_server("<coap://h/a>;ep=lamp", () => {
+    expect code_for("POST /rd?ep=lamp&base=coap://l", "</on>") == 0x41
+    expect found("ep=lamp") == `<coap://h/a>;ep=lamp,<coap://l/on>;ep="lamp"`
+    expect code_for("DELETE /rd/lamp") == 0x42
+    expect found("ep=lamp") == "<coap://h/a>;ep=lamp"
+  })
+}
+
+test "a registration ignores options that it has no use for, but not one that's too long" {
+  with_server("\n", () => {
+    // These are two Content-Formats, an Accept and a Block2.
+    options = [option(12, [40]), option(12, []), option(17, []), option(23, [0x17])]
+    var request = helpers.request("POST /rd?ep=a", "<a:>", options)
+    request.header.kind = :non_confirmable
+    reply = coap.decode(send("phone", coap.encode(request)))
+    expect reply.header == coap.Header { kind: :non_confirmable, code: 0x41, id: request.header.id }
+    expect found("") == `<a:>;ep="a"`
+
+    expect code_for("POST /rd?ep=a&n={"x".repeat(254)}", "<b:>") == 0x82
+    expect found("") == `<a:>;ep="a"`
+    expect code_for("POST /rd?ep=a&n={"x".repeat(253)}", "<b:>") == 0x41
   })
 }
 

@@ -1,5 +1,5 @@
 // Option numbers and codes are written out here, as the RFCs give them.
-import ./helpers { at, from_port }
+import ./helpers { at, from_port, option }
 import ./link { Link }
 import ./link_file
 import ./registering
@@ -14,8 +14,6 @@ fn reply_to(file: Directory, sent: Message) -> Message? {
     :for_registry(request) => registering.reply_to(edit registry, request, from_port(1), at(0s))
   }
 }
-
-fn option(number: u16, value: [u8]) -> Option { Option { number, value } }
 
 const lookup_line = "GET /.well-known/core"
 

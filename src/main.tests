@@ -3,6 +3,7 @@ import server/scenarios {
   checkpoint, kill, reload_config, run_command, send_sigterm, start, udp_connect_to,
 }
 import ./blocks
+import ./helpers { option }
 import ./scenes {
   ask, block_of, code_for, complaint_about, found, lamp_answer, lamp_file, send, with_server,
 }
@@ -111,6 +112,13 @@ test "the server doesn't start with a file that's missing or invalid" {
   })
 }
 
+test "a host can't have a zone, or be a number that isn't a plain IPv4 address" {
+  host = each("1234", "192.168.001.010", "[fe80::1%25eth0]")
+  with_server(() => {
+    expect complaint_about("<coap://{host}/a>").contains("on line 1, column 2\"")
+  })
+}
+
 test "an error's line counts a lone CR, and counts a CR LF once" {
   (first, second) = each(("\r", "\r"), ("\r\n", "\r"), ("\r\n", "\r\n"))
   with_server(() => {
@@ -141,6 +149,29 @@ test "paging is refused on /rd-lookup/res, and is a filter on /.well-known/core"
 
     expect code_for("POST /rd?ep=p&page=1&count=2", "<a:>") == 0x41
     expect ask("GET /.well-known/core?page=1").payload == `<a:>;page="1";count="2";ep="p"`
+  })
+}
+
+test "paging is refused after a wrong method or Accept, and before any other 4.00" {
+  with_server("<coap://h/a>", () => {
+    reply = ask("GET /rd-lookup/res?=x&count=1", options: [option(23, [7])])
+    expect reply.header.code == 0x80 and reply.payload == "no paging"
+    expect ask("GET /rd-lookup/res?count=1", options: [option(17, [])]).header.code == 0x86
+    expect code_for("POST /rd-lookup/res?count=1") == 0x85
+  })
+}
+
+test "a lookup that carries its answer's tag still gets the answer" {
+  with_server("<coap://h/a>", () => {
+    reply = ask("GET /.well-known/core", options: [option(4, block_of("", 0).tag)])
+    expect reply.header.code == 0x45 and reply.payload == "<coap://h/a>"
+  })
+}
+
+test "addresses are sent in a normal form, and a value's `#` and duplicate links are kept" {
+  with_server("<coap://H:05683/v/%2e%2e/a>;rt=light#old\n<a:>\n<a:>", () => {
+    expect found("") == "<coap://h:5683/a>;rt=light#old,<a:>,<a:>"
+    expect found("rt=light") == ""
   })
 }
 

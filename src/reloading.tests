@@ -41,6 +41,28 @@ test "a file that's invalid, empty or gone leaves the last good links in use" {
   })
 }
 
+test "a file of no bytes is taken at the start, but a reload needs a blank line" {
+  with_server("", () => {
+    expect found("") == ""
+    reload_config([("home.links", "<coap://h/a>")])
+    expect found("") == "<coap://h/a>"
+    reload_config([("home.links", "")])
+    expect found("") == "<coap://h/a>"
+    reload_config([("home.links", "\n")])
+    expect found("") == ""
+  })
+}
+
+test "a file that isn't UTF-8 is refused, at the start and by a reload" {
+  links = concat([`<coap://h/a>;title="K`, [0xfc], `che"`])
+  with_server("<coap://h/b>", () => {
+    expect complaint_about(links).contains("UTF-8")
+    since = checkpoint()
+    reload_config([("home.links", links)])
+    expect since.was_logged("UTF-8") and found("") == "<coap://h/b>"
+  })
+}
+
 test "a file is refused if a link's address is commented out and its attributes aren't" {
   (links, place) = each(
     ("@base <coap://h>\n</x>;rt=temp\n#</y>\n  ;rt=light\n", "on line 4, column 3"),

@@ -88,7 +88,7 @@ pub fn found_in_blocks(query: Str, client: Str = "phone", may_shrink: Bool = fal
 }
 
 // Returns what the server prints as it refuses to start with these links.
-pub fn complaint_about(links: Str) -> Text {
+pub fn complaint_about(links: [u8]) -> Text {
   write_file("bad.links", links)
   refused = run_command("--listen 127.0.0.1:8091 --links bad.links")
   expect refused.exit_code == 2
