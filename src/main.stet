@@ -1,36 +1,25 @@
 // finder --listen HOST:PORT --links FILE
 //
-// A CoAP discovery server. This module has the socket, the file and the clock, and the others are
-// pure functions.
+// A CoAP discovery server. This module has the socket and the clock, `reloading` has the file, and
+// the others are pure functions.
 
 import addr { Endpoint }
 import cli
-import file_details
 import io
 import net
 import serving
-import settings
 import sorted
 import tasks
-import xxh
 import ./coap { Message }
 import ./directory { Directory }
 import ./discovery { Outcome }
-import ./link_file
 import ./registering
 import ./registry { Registry }
+import ./reloading
 import ./wire
 
 // CoAP asks senders to stay within 1,152 bytes, and this is all that one Ethernet frame holds.
 const max_datagram_size = 1500
-
-// This leaves room for comments and bases beside 4 MiB of links.
-const max_file_size = 32 << 20
-
-const reload_interval = 2s
-
-// settings.on_reload needs two checks to load a change, so one that lasts for three was missed.
-const checks_until_missed = 3
 
 // A lookup or a change is one call, so nothing else can happen partway through it.
 port Current {
@@ -65,100 +54,6 @@ Links is Current {
   }
 
   fn set_file(edit self, take file: Frozen<Directory>) { @file = file }
-}
-
-data Options is cli.Cli {
-  listen: net.Address,  // the UDP address to serve, such as 127.0.0.1:5683
-  links: cli.File,      // the file that describes the devices' resources
-}
-
-fn directory_in(file: Path, contents: [u8]) -> Frozen<Directory> {
-  text = contents.utf8() else fail io.error(file, :not_utf8)
-  Frozen.of(Directory(link_file.parse(text))) catch e {
-    fail settings.invalid("--links", "{file.display()}: {e}")
-  }
-}
-
-// The hash of the contents that a reload last put in use or found invalid.
-shared port LastReload = ContentsHash { get, set }
-
-type ContentsHash { hash: u64? = none }
-
-fn ContentsHash.get(self) -> u64? { @hash }
-fn ContentsHash.set(edit self, hash: u64) { @hash = hash }
-
-data Reloaded { directory: Frozen<Directory>, hash: u64 }
-
-fn read_again(file: Path) -> Reloaded {
-  contents = io.read(file, max_file_size)
-  hash = xxh.xxh64(contents)
-
-  // settings.on_reload refuses this too, unless it happened just as that was started afresh.
-  if contents.is_empty() and LastReload.get() is some(last) and last != hash {
-    fail settings.invalid("--links", "{file.display()} has been emptied")
-  }
-
-  directory = directory_in(file, contents) catch e {
-    LastReload.set(hash)
-    fail e
-  }
-
-  Reloaded { directory, hash }
-}
-
-fn put_in_use(reloaded: Reloaded) {
-  Current.set_file(reloaded.directory)
-  LastReload.set(reloaded.hash)
-}
-
-// If the new file is invalid, that's logged, and the last good one stays in use.
-fn reload_on_change(file: Path) {
-  with LastReload = ContentsHash {} {
-    loop {
-      // settings.on_reload is started afresh after a change that it missed. So it reads the file
-      // and logs any fault in it, and no longer retries one that has been replaced.
-      missed_hash = tasks.cancel_when(
-        () => wait_for_missed_change(file),
-        () => settings.on_reload(
-          [file],
-          reload_interval,
-          _ => read_again(file),
-          new => put_in_use(new),
-        ),
-      ) else return
-      reloaded = read_again(file) catch _ { continue }
-
-      // If it has changed yet again, it may be half written.
-      if reloaded.hash != missed_hash { continue }
-      put_in_use(reloaded)
-      Log.line("reload: done")
-    }
-  }
-}
-
-// settings.on_reload goes by a file's size, date and inode, and a new file may have all three of
-// the old one's. This goes by the contents, and returns their hash, or none if it's canceled.
-fn wait_for_missed_change(file: Path) -> u64? {
-  var previous: u64? = none, checks = 0
-  while tasks.sleep(reload_interval) is :woke {
-    // It's left to settings.on_reload to log a file that can't be read.
-    hash = hash_of(file) catch _ { none }
-    is_new = hash is not none and hash != LastReload.get()
-    checks = if not is_new { 0 } else if hash == previous { checks + 1 } else { 1 }
-    if checks == checks_until_missed { return hash }
-    previous = hash
-  }
-
-  none
-}
-
-// Returns none for a file that's empty or too large, since no reload would take it.
-fn hash_of(file: Path) -> u64? {
-  opened = file_details.open_regular_file(file)
-  if not (1 <= opened.size() <= max_file_size) { return none }
-  var hash = xxh.Xxh64()
-  opened.read_with(chunk => hash.add(chunk))
-  hash.digest()
 }
 
 data Datagram { sender: net.Peer, bytes: List<u8> }
@@ -232,13 +127,16 @@ fn serve(socket: net.Socket) -> Bool {
   tasks.is_canceled()
 }
 
+data Options is cli.Cli {
+  listen: net.Address,  // the UDP address to serve, such as 127.0.0.1:5683
+  links: cli.File,      // the file that describes the devices' resources
+}
+
 // The exit code is 2 for a bad option or file, and 1 if the socket can't be opened or fails.
 pub fn main() -> u8 {
   Options { listen, links } = cli.read<Options>("finder") catch e { return cli.report(e) }
   file = links.path()
-  directory = directory_in(file, io.read(file, max_file_size)) catch e {
-    return io.report(2, "finder: {e}")
-  }
+  directory = reloading.first_load(file) catch e { return io.report(2, "finder: {e}") }
 
   _serving = serving.begin()
   socket = net.listen_udp(listen.host, listen.port) catch e { return io.report(1, "finder: {e}") }
@@ -249,7 +147,10 @@ pub fn main() -> u8 {
     was_told_to_stop = tasks.cancel_when(
       () => serve(socket),
       () => {
-        tasks.cancel_when(() => { _ = Signal.wait_for_term() }, () => reload_on_change(file))
+        tasks.cancel_when(
+          () => { _ = Signal.wait_for_term() },
+          () => reloading.watch(file, new => Current.set_file(new)),
+        )
       },
     )
     if was_told_to_stop { 0 } else { io.report(1, "finder: the socket failed") }
