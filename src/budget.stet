@@ -1,6 +1,6 @@
 // What a file of links may cost to load. A short file can stand for a great deal, since each
 // address repeats its base, so this is counted as the file is read and not afterward.
-import ./directory { TooLarge, max_answer_size }
+import ./footprint { TooLarge }
 
 // Resolving an address goes through the whole of its base, even if it keeps little of it. This
 // much takes about a second, and lets the most links that fit each have a base of 500 bytes.
@@ -14,15 +14,14 @@ pub TooMuchResolving is Shown {
   }
 }
 
-// `link_bytes` counts a comma after every link, though the last one has none.
-pub type Budget { pub readonly link_bytes: Size = 0, pub readonly base_bytes: Size = 0 }
-  claim @link_bytes <= max_answer_size + 1 and @base_bytes <= max_base_bytes
+pub type Budget { pub readonly footprint: Size = 0, pub readonly base_bytes: Size = 0 }
+  claim @footprint <= (4 << 20) + 1 and @base_bytes <= max_base_bytes
 
 pub fn Budget.new() -> Budget { Budget {} }
 
 pub fn Budget.spend_on_link(edit self, size: Size) fails TooLarge {
-  if @link_bytes + size > max_answer_size + 1 { fail TooLarge {} }
-  @link_bytes += size
+  if not footprint.fits(@footprint + size) { fail TooLarge {} }
+  @footprint += size
 }
 
 pub fn Budget.spend_on_base(edit self, size: Size) fails TooMuchResolving {

@@ -1,35 +1,24 @@
 // The links of the file or of one device, in the order that they were written.
 import ./filter { Filter, meets }
+import ./footprint { TooLarge }
 import ./link { Link }
 import ./link_format { is_valid_link, link_bytes }
 import ./splitting
 
-// Each block is cut from an answer that's worked out afresh, so this bounds a request's work. The
-// file may have this much, and so may all the devices. Together they have to stay within 16 MiB,
-// which is as far as blocks of 16 bytes can be numbered.
-pub const max_answer_size = 4 << 20
-
-pub data TooLarge {}
-
-pub TooLarge is Shown {
-  fn text(self) -> LogLine { "the links come to over {max_answer_size} bytes" }
-}
-
 // Each link is written once, when it's loaded, and not for every request.
 type Entry { link: Link, written: List<u8> }
 
-pub type Directory { entries: List<Entry>, pub readonly link_bytes: Size }
+pub type Directory { entries: List<Entry>, pub readonly footprint: Size }
   claim every entry in @entries {
     entry.written == link_bytes(entry.link) and is_valid_link(entry.link)
   }
-  claim size_with_commas(@entries) == @link_bytes <= max_answer_size + 1
+  claim footprint_of(@entries) == @footprint <= (4 << 20) + 1
 
-// This counts a comma after every link, though the last one has none.
-spec fn size_with_commas(entries: [Entry]) -> Int { entries.sum(entry => entry.written.size + 1) }
+spec fn footprint_of(entries: [Entry]) -> Int { entries.sum(entry => entry.written.size + 1) }
 
 pub spec fn Directory.links(self) -> [Link] {
   claim every link in result { is_valid_link(link) }
-  claim link_format.size_with_commas(result) == @link_bytes
+  claim link_format.footprint_of(result) == @footprint
 
   @entries.map(entry => entry.link)
 }
@@ -37,20 +26,20 @@ pub spec fn Directory.links(self) -> [Link] {
 pub fn Directory.new(take links: List<Link>) -> Directory fails TooLarge {
   proved require every link in links { is_valid_link(link) }
   claim never panics
-  claim succeeds == (link_format.size_with_commas(old links) <= (4 << 20) + 1)
+  claim succeeds == (link_format.footprint_of(old links) <= (4 << 20) + 1)
   claim if succeeds { result.links() == old links }
 
-  var entries = List<Entry>(), size = 0
+  var entries = List<Entry>(), total = 0
   for at, link in take links {
-    invariant size == link_format.size_with_commas((old links)[..at])
+    invariant total == link_format.footprint_of((old links)[..at])
 
     written = link.written()
-    if size + written.size > max_answer_size { fail TooLarge {} }
-    size += written.size + 1
+    total += footprint.with_comma(written.size)
+    if not footprint.fits(total) { fail TooLarge {} }
     entries.push(Entry { link, written })
   }
 
-  Directory { entries, link_bytes: size }
+  Directory { entries, footprint: total }
 }
 
 // The written form of each link that meets every filter, in order.
@@ -76,7 +65,7 @@ proof fn same_matches(entries: [Entry], filters: [Filter]) {
 pub fn Directory.answer(self, filters: [Filter]) -> List<u8> {
   claim result == matching(@entries, filters).join(",")
   claim result == link_format.answer_bytes(matching_links(@links(), filters))
-  claim result.size <= max_answer_size and (result.is_empty() or result.size < @link_bytes)
+  claim result.size <= 4 << 20 and (result.is_empty() or result.size < @footprint)
 
   // A caller that splits the answer at its commas gets just the loaded links that match.
   claim if matching_links(@links(), filters).is_empty() {
@@ -97,7 +86,7 @@ pub fn Directory.answer(self, filters: [Filter]) -> List<u8> {
   for at, entry in @entries {
     invariant out == matching(@entries[..at], filters).join(",")
     invariant is_first == matching(@entries[..at], filters).is_empty()
-    invariant is_first or out.size < size_with_commas(@entries[..at])
+    invariant is_first or out.size < footprint_of(@entries[..at])
 
     if not filters.all(filter => filter.accepts(entry.link)) { continue }
     if not is_first { out.push(',') }

@@ -5,10 +5,10 @@ import scan { ParseError, Scanner }
 import url
 import ./address { Base }
 import ./budget { Budget, TooMuchResolving }
-import ./directory { TooLarge }
+import ./footprint { TooLarge }
 import ./link { Attribute, Link, Value }
 import ./link_format {
-  attribute_bytes, is_valid_attribute, is_valid_link, is_valid_value, link_bytes, size_with_commas,
+  attribute_bytes, is_valid_attribute, is_valid_link, is_valid_value, link_bytes, footprint_of,
   value_bytes,
 }
 import ./quoting
@@ -30,7 +30,7 @@ pub fn parse(text: Str, fixed_base: Base? = none) -> List<Link>
   claim never panics
   claim terminates
   claim if succeeds {
-    size_with_commas(result) <= (4 << 20) + 1 and every link in result { is_valid_link(link) }
+    footprint_of(result) <= (4 << 20) + 1 and every link in result { is_valid_link(link) }
   }
 
   // A whole answer reads back as the same links.
@@ -45,7 +45,7 @@ pub fn parse(text: Str, fixed_base: Base? = none) -> List<Link>
     invariant every link in links { is_valid_link(link) }
 
     // The links that are held never come to more than 4 MiB, even if the file is refused later.
-    invariant size_with_commas(links) == budget.link_bytes <= (4 << 20) + 1
+    invariant footprint_of(links) == budget.footprint <= (4 << 20) + 1
 
     invariant every original: List<Link> {
       if fixed_base is none and is_answer_of(text, original) {
@@ -127,8 +127,7 @@ fn read_base(edit input: Scanner) -> Base {
 fn read_link(edit input: Scanner, base: Base?, edit budget: Budget) -> Link {
   claim if succeeds { input.remaining() < old input.remaining() }
   claim if succeeds {
-    is_valid_link(result)
-      and budget.link_bytes == old budget.link_bytes + link_bytes(result).size + 1
+    is_valid_link(result) and budget.footprint == old budget.footprint + link_bytes(result).size + 1
   }
 
   // The link's address is the one in its brackets, resolved against the base.
@@ -144,7 +143,7 @@ fn read_link(edit input: Scanner, base: Base?, edit budget: Budget) -> Link {
     if base is none
         and is_resolved_link(original)
         and comes_next(old input.rest, link_bytes(original), ",")
-        and old budget.link_bytes + link_bytes(original).size <= 4 << 20 {
+        and old budget.footprint + link_bytes(original).size <= 4 << 20 {
       succeeds
         and result == original
         and (old input.rest).bytes == link_bytes(original) + input.rest.bytes
@@ -153,7 +152,7 @@ fn read_link(edit input: Scanner, base: Base?, edit budget: Budget) -> Link {
 
   (start, text) = read_brackets(edit input)
   resolved = resolve_at(input, start, base, text, edit budget)
-  budget.spend_on_link(resolved.size + "<>,".size)
+  budget.spend_on_link(footprint.with_comma(resolved.size + "<>".size))
   Link { address: resolved, attributes: read_attributes(edit input, base, edit budget) }
 }
 
@@ -177,7 +176,7 @@ fn read_brackets(edit input: Scanner) -> (Size, Text) {
 fn read_attributes(edit input: Scanner, base: Base?, edit budget: Budget) -> List<Attribute> {
   claim if succeeds {
     input.remaining() <= old input.remaining()
-      and budget.link_bytes == old budget.link_bytes + result.flat_map(attribute_bytes).size
+      and budget.footprint == old budget.footprint + result.flat_map(attribute_bytes).size
       and every attribute in result { is_valid_attribute(attribute) }
   }
 
@@ -185,7 +184,7 @@ fn read_attributes(edit input: Scanner, base: Base?, edit budget: Budget) -> Lis
     written = original.flat_map(attribute_bytes)
     if base is none
         and has_attributes(old input.rest, original)
-        and old budget.link_bytes + written.size <= (4 << 20) + 1 {
+        and old budget.footprint + written.size <= (4 << 20) + 1 {
       succeeds and result == original and (old input.rest).bytes == written + input.rest.bytes
     }
   }
@@ -195,7 +194,7 @@ fn read_attributes(edit input: Scanner, base: Base?, edit budget: Budget) -> Lis
     invariant input.remaining() <= old input.remaining()
 
     // One link can be too large by itself, so each attribute is paid for before it's kept.
-    invariant budget.link_bytes == old budget.link_bytes + attributes.flat_map(attribute_bytes).size
+    invariant budget.footprint == old budget.footprint + attributes.flat_map(attribute_bytes).size
     invariant every original: List<Attribute> {
       if base is none and has_attributes(old input.rest, original) {
         is_among_attributes(old input.rest, original, attributes, input.rest)

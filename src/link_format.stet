@@ -21,8 +21,7 @@ pub spec fn value_bytes(value: Value) -> [u8] {
   }
 }
 
-// This counts a comma after every link, though the last one has none.
-pub spec fn size_with_commas(links: [Link]) -> Int { links.sum(link => link_bytes(link).size + 1) }
+pub spec fn footprint_of(links: [Link]) -> Int { links.sum(link => link_bytes(link).size + 1) }
 
 pub spec fn is_valid_link(link: Link) -> Bool {
   address.is_absolute(link.address)

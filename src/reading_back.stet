@@ -2,14 +2,14 @@
 import ./address
 import ./link { Attribute, Link }
 import ./link_format {
-  answer_bytes, attribute_bytes, is_valid_attribute, is_valid_link, link_bytes, size_with_commas,
+  answer_bytes, attribute_bytes, is_valid_attribute, is_valid_link, link_bytes, footprint_of,
   value_bytes,
 }
 
 // The text is the answer that has these links, and they would fit in a directory.
 pub spec fn is_answer_of(text: [u8], links: [Link]) -> Bool {
   text == answer_bytes(links)
-    and size_with_commas(links) <= (4 << 20) + 1
+    and footprint_of(links) <= (4 << 20) + 1
     and every link in links { is_resolved_link(link) }
 }
 
@@ -74,7 +74,7 @@ pub spec fn is_among_links(all: [Link], done: [Link], rest: [u8]) -> Bool {
     if all.get(done.size) is some(next) {
       later = all[done.size + 1..]
       rest == link_bytes(next) + (if later.is_empty() { [] } else { [','] + answer_bytes(later) })
-        and size_with_commas(done) + link_bytes(next).size + 1 <= size_with_commas(all)
+        and footprint_of(done) + link_bytes(next).size + 1 <= footprint_of(all)
     } else {
       done == all and rest.is_empty()
     }

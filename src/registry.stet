@@ -1,8 +1,9 @@
 // All the devices' registrations. One that has ended is ignored, and is only removed once its room
 // is needed, so nothing depends on a timer.
 import sorted { Entry, SortedMap }
-import ./directory { Directory, matching_links, max_answer_size }
+import ./directory { Directory, matching_links }
 import ./filter { Filter }
+import ./footprint
 import ./link { Link }
 import ./link_format { answer_bytes, is_valid_link, link_bytes }
 import ./registration { Registration }
@@ -11,14 +12,13 @@ import ./splitting
 
 const max_registrations = 10_000
 
-// `link_bytes` counts a comma after every link, though the last one has none.
-pub type Registry { devices: SortedMap<Text, Registration>, link_bytes: Size }
+pub type Registry { devices: SortedMap<Text, Registration>, footprint: Size }
   claim @devices.is_valid() and @devices.size <= 10_000
   claim every entry in @devices.entries() { entry.key == entry.value.name }
-  claim @link_bytes == size_of(@devices.entries()) <= (4 << 20) + 1
+  claim @footprint == footprint_of(@devices.entries()) <= (4 << 20) + 1
 
-spec fn size_of(entries: [Entry<Text, Registration>]) -> Int {
-  entries.sum(entry => entry.value.directory.link_bytes)
+spec fn footprint_of(entries: [Entry<Text, Registration>]) -> Int {
+  entries.sum(entry => entry.value.directory.footprint)
 }
 
 // The registration that's in force under this name at this time.
@@ -49,16 +49,16 @@ pub spec fn Registry.would_fit(self, added: Registration, now: MonotonicTime) ->
   replaced = @in_force(added.name, now)
   all = @all_in_force(now)
   all.size + (if replaced is none { 1 } else { 0 }) <= 10_000
-    and all.sum(each => each.directory.link_bytes)
-        - (replaced?.directory.link_bytes else 0)
-        + added.directory.link_bytes
+    and all.sum(each => each.directory.footprint)
+        - (replaced?.directory.footprint else 0)
+        + added.directory.footprint
       <= (4 << 20) + 1
 }
 
 pub fn Registry.new() -> Registry {
   claim every time: MonotonicTime { result.all_in_force(time).is_empty() }
 
-  Registry { devices: SortedMap.new(), link_bytes: 0 }
+  Registry { devices: SortedMap.new(), footprint: 0 }
 }
 
 pub fn Registry.find(self, name: Text, now: MonotonicTime) -> read Registration? {
@@ -90,7 +90,7 @@ pub fn Registry.put(edit self, take registration: Registration, now: MonotonicTi
   }
 
   @remove(registration.name)
-  @link_bytes += registration.directory.link_bytes
+  @footprint += registration.directory.footprint
   _ = @devices.put(registration.name, registration)
 }
 
@@ -99,30 +99,30 @@ pub fn Registry.remove(edit self, name: Text) {
     @devices.value_of(other) == if other == name { none } else { (old @devices).value_of(other) }
   }
 
-  if @devices.remove(name) is some(removed) { @link_bytes -= removed.directory.link_bytes }
+  if @devices.remove(name) is some(removed) { @footprint -= removed.directory.footprint }
 }
 
 fn Registry.has_room_for(self, registration: Registration) -> Bool {
   replaced = @devices.get(registration.name)
-  other_bytes = @link_bytes - (replaced?.directory.link_bytes else 0)
+  others = @footprint - (replaced?.directory.footprint else 0)
   (replaced is not none or @devices.size < max_registrations)
-    and other_bytes + registration.directory.link_bytes <= max_answer_size + 1
+    and footprint.fits(others + registration.directory.footprint)
 }
 
 fn Registry.remove_ended(edit self, now: MonotonicTime) {
   claim every name: Text { @devices.value_of(name) == (old self).in_force(name, now) }
   claim @devices.size == (old self).all_in_force(now).size by { @devices.size_counts_entries() }
-  claim @link_bytes == (old self).all_in_force(now).sum(each => each.directory.link_bytes)
+  claim @footprint == (old self).all_in_force(now).sum(each => each.directory.footprint)
 
   @devices.retain((_, registration) => registration.is_live(now))
-  @link_bytes = 0
+  @footprint = 0
   spec entries = @devices.entries()
-  prove size_of(entries) <= (4 << 20) + 1
+  prove footprint_of(entries) <= (4 << 20) + 1
   for at, entry in @devices.iter() {
     invariant at <= entries.size and _rest.entries() == entries[at..]
-    invariant @link_bytes == size_of(entries[..at]) <= size_of(entries)
+    invariant @footprint == footprint_of(entries[..at]) <= footprint_of(entries)
 
-    @link_bytes += entry.value.directory.link_bytes
+    @footprint += entry.value.directory.footprint
   }
 }
 
@@ -149,7 +149,7 @@ pub fn Registry.answer(self, file: Directory, filters: [Filter], now: MonotonicT
     invariant at <= entries.size and _rest.entries() == entries[at..]
     invariant out
       == answer_bytes(matching_links(file.links() + links_of(unended(entries[..at], now)), filters))
-    invariant out.size <= (4 << 20) + size_of(entries[..at])
+    invariant out.size <= (4 << 20) + footprint_of(entries[..at])
 
     prove unended(entries[..at + 1], now)
       == unended(entries[..at], now) + if now < entry.value.ends { [entry.value] } else { [] }
