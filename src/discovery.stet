@@ -24,20 +24,19 @@ pub fn outcome_of(
   claim never panics
   claim terminates
 
-  // A reply with content is a block of the answer to its own request, and says which one.
-  claim if result is :reply(reply) and reply.header.code == Code.content.number {
+  // ## Which outcome a datagram gets
+
+  // Just the requests under /rd are passed on, so no lookup can change anything.
+  claim if result is :for_registry(passed) {
     coap.decode(datagram) returns request
-      and filters_of(request) returns filters
-      and position_of(request) is some(position)
-      and blocks.cut(registry.answer(file, filters, now), position) is some(block)
-      and reply.payload == block.bytes
-      and reply.values(:etag) == [block.tag]
-      and (reply.options.has(coap.number_option(:block2, position.to_option(block.has_more)))
-        or not (request.has(:block2) or block.has_more))
+      and passed == request
+      and protocol.is_for_registry(request)
+  } else {
+    not (coap.decode(datagram) returns request and protocol.is_for_registry(request))
   }
 
-  // A valid request always gets a reply. That has content if the block exists, and is 4.00 if not.
-  claim if coap.decode(datagram) returns request and protocol.is_valid_request(request) {
+  // A valid lookup gets 2.05 if its block exists, and 4.00 if not.
+  claim if coap.decode(datagram) returns request and protocol.is_valid_lookup(request) {
     filters_of(request) returns filters
       and result is :reply(reply)
       and reply.header.code
@@ -46,14 +45,6 @@ pub fn outcome_of(
         } else {
           0x80
         }
-  }
-
-  // No other request gets content, and the reply's options describe its block and the whole answer.
-  claim if result is :reply(reply) and reply.header.code == 0x45 {
-    coap.decode(datagram) returns request
-      and protocol.is_valid_request(request)
-      and filters_of(request) returns filters
-      and protocol.has_options_for(reply.options, request, registry.answer(file, filters, now))
   }
 
   // A caller that asks for paging is never given an answer to mistake for its page.
@@ -65,14 +56,35 @@ pub fn outcome_of(
     }
   }
 
-  // Just the requests under /rd are passed on, so no lookup can change anything.
-  claim if result is :for_registry(passed) {
+  // ## What a 2.05 holds
+
+  // Only a valid lookup gets one, and its options describe its block and the whole answer.
+  claim if result is :reply(reply) and reply.header.code == 0x45 {
     coap.decode(datagram) returns request
-      and passed == request
-      and protocol.is_for_registry(request)
-  } else {
-    not (coap.decode(datagram) returns request and protocol.is_for_registry(request))
+      and protocol.is_valid_lookup(request)
+      and filters_of(request) returns filters
+      and protocol.has_options_for(reply.options, request, registry.answer(file, filters, now))
   }
+
+  // It's a block of the answer to its own request, and says which one.
+  claim if result is :reply(reply) and reply.header.code == 0x45 {
+    coap.decode(datagram) returns request
+      and filters_of(request) returns filters
+      and position_of(request) is some(position)
+      and blocks.cut(registry.answer(file, filters, now), position) is some(block)
+      and reply.payload == block.bytes
+      and reply.values(:etag) == [block.tag]
+      and (reply.options.has(coap.number_option(:block2, position.to_option(block.has_more)))
+        or not (request.has(:block2) or block.has_more))
+  }
+
+  // A small device is never sent more of an answer than it made room for.
+  claim if result is :reply(reply) and reply.header.code == 0x45 {
+    coap.decode(datagram) returns request
+      and reply.payload.size <= 16 << ((request.number(:block2) else 6) % 8)
+  }
+
+  // ## Any reply
 
   // A caller can match every reply but a reset to its request.
   claim if result is :reply(reply) and reply.header.kind is not :reset {
@@ -81,20 +93,16 @@ pub fn outcome_of(
 
   claim if result is :reply(reply) { wire.in_order(0, reply.options) }
 
-  // A small device is never sent more of an answer than it made room for.
-  claim if result is :reply(reply) and reply.header.code == Code.content.number {
-    coap.decode(datagram) returns request
-      and reply.payload.size <= 16 << ((request.number(:block2) else 6) % 8)
-  }
-
   header = coap.read_header(datagram) else return :silence
   if not header.is_request() { return reject(header) }
   request = coap.decode(datagram) catch _ { return reject(header) }
+  if is_under_rd(request) and refusal_of_options(request) is none { return :for_registry(request) }
+  response = respond(file, registry, request, now) catch refusal {
+    // A non-confirmable request with a bad option is rejected, and not answered with 4.02.
+    if refusal is :bad_option and header.kind is :non_confirmable { return reject(header) }
+    refusal.response()
+  }
 
-  // A non-confirmable request with a bad option is rejected, and not answered with 4.02.
-  if header.kind is :non_confirmable and request.has_bad_option() { return reject(header) }
-  if refusal_of_options(request) is none and is_under_rd(request) { return :for_registry(request) }
-  response = respond(file, registry, request, now) catch refusal { refusal.response() }
   :reply(response.into_reply(request))
 }
 
@@ -112,9 +120,10 @@ fn reject(header: Header) -> Outcome {
   :reply(Message { header: Header { kind: :reset, code: Code.empty.number, id: header.id } })
 }
 
+// Answers a lookup. Every refusal that one can get is here, in the order that they apply.
 fn respond(file: Directory, registry: Registry, request: Message, now: MonotonicTime) -> Response
     fails Refusal {
-  // Only the first option is a tag. Saying so here keeps the proof of reply_to quick.
+  // Only the first option is a tag. Saying so here keeps the proof of outcome_of quick.
   claim if succeeds {
     result.options.size > 0
       and result.options.filter(option => option.number == OptionName.etag.number)
@@ -136,11 +145,16 @@ fn respond(file: Directory, registry: Registry, request: Message, now: Monotonic
       and protocol.has_options_for(result.options, request, registry.answer(file, filters, now))
   }
 
-  if refusal_of(request) is some(refusal) { fail refusal }
+  if refusal_of_options(request) is some(refusal) { fail refusal }
+  if not has_lookup_path(request) { fail :wrong_path }
+  if request.header.code != Code.get.number { fail :only_get }
+  if not accepts_link_format(request) { fail :wrong_accept }
   if wants_paging(request) { fail :paging }
   position = position_of(request) else fail :bad_block_size
-  answer = registry.answer(file, filters_of(request), now)
+  filters = filters_of(request)  // This refuses too many filters, or one with no name.
+  answer = registry.answer(file, filters, now)
   block = blocks.cut(answer, position) else fail :past_the_end
+
   var options: List<Option> = [
     Option { number: OptionName.etag.number, value: block.tag },
     coap.number_option(:content_format, coap.link_format),
@@ -154,6 +168,30 @@ fn respond(file: Directory, registry: Registry, request: Message, now: Monotonic
   }
 
   Response { code: :content, options, payload: block.bytes }
+}
+
+// These refusals apply to every path.
+fn refusal_of_options(request: Message) -> Refusal? {
+  claim (result is none) == protocol.has_acceptable_options(request)
+
+  if request.has_bad_option() { return :bad_option }
+  if request.has(:proxy_uri) or request.has(:proxy_scheme) { return :proxy_request }
+  none
+}
+
+fn has_lookup_path(request: Message) -> Bool {
+  claim result == protocol.has_lookup_path(request)
+
+  path = request.values(:uri_path)
+  path == [".well-known", "core"] or path == ["rd-lookup", "res"]
+}
+
+fn accepts_link_format(request: Message) -> Bool {
+  claim if protocol.has_supported_options(request) {
+    result == ((wire.number_in(request, 17) else 40) == 40)
+  }
+
+  (request.number(:accept) else coap.link_format) == coap.link_format
 }
 
 // As filters, `page` and `count` would tell an RFC 9176 client that nothing matches.
@@ -192,25 +230,4 @@ fn position_of(request: Message) -> Position? {
   }
 
   Position.from_option(request.number(:block2) else return Position {})
-}
-
-// Returns none if the request is a GET of the links, in a form that this server can answer.
-fn refusal_of(request: Message) -> Refusal? {
-  claim (result is none) == protocol.asks_for_links(request)
-
-  if refusal_of_options(request) is some(refusal) { return refusal }
-  path = request.values(:uri_path)
-  if path != [".well-known", "core"] and path != ["rd-lookup", "res"] { return :wrong_path }
-  if request.header.code != Code.get.number { return :wrong_method }
-  if request.number(:accept) is some(format) and format != coap.link_format { return :wrong_format }
-  none
-}
-
-// These refusals apply to every path.
-fn refusal_of_options(request: Message) -> Refusal? {
-  claim (result is none) == protocol.has_acceptable_options(request)
-
-  if request.has_bad_option() { return :bad_option }
-  if request.has(:proxy_uri) or request.has(:proxy_scheme) { return :proxy_request }
-  none
 }

@@ -114,6 +114,30 @@ test "the reserved block size and a block past the end are 4.00" {
   expect code_for([option(23, [])]) == 0x45
 }
 
+fn reason_for(line: Str, options: [Option]) -> Text {
+  refused = reply_to(no_links, helpers.request(line, options: options))
+  (refused else panic("a request gets a reply")).payload.utf8_lossy()
+}
+
+test "a lookup is refused for the first of its faults" {
+  (unknown, proxy, accept) = (option(9, []), option(39, "http"), option(17, []))
+  (bad_size, late_block) = (option(23, [0x17]), option(23, [0x10]))
+  bad_filters = "=x{"&rt".repeat(32)}"
+  query = "{bad_filters}&page"
+
+  // Each request has one fault fewer than the one before.
+  expect reason_for("PUT /x?{query}", [unknown, proxy, accept, bad_size]) == "unsupported option"
+  expect reason_for("PUT /x?{query}", [proxy, accept, bad_size]) == "not a proxy"
+  expect reason_for("PUT /x?{query}", [accept, bad_size]) == "try /.well-known/core"
+  expect reason_for("PUT /rd-lookup/res?{query}", [accept, bad_size]) == "only GET"
+  expect reason_for("GET /rd-lookup/res?{query}", [accept, bad_size]) == "only link-format"
+  expect reason_for("GET /rd-lookup/res?{query}", [bad_size]) == "no paging"
+  expect reason_for("GET /rd-lookup/res?{bad_filters}", [bad_size]) == "bad block size"
+  expect reason_for("GET /rd-lookup/res?{bad_filters}", [late_block]) == "too many filters"
+  expect reason_for("GET /rd-lookup/res?=x", [late_block]) == "filter has no name"
+  expect reason_for("GET /rd-lookup/res", [late_block]) == "no such block"
+}
+
 type AnswerSize = Int where 4 <= it <= 3000
 type Exponent = Int where 0 <= it <= 6
 

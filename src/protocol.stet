@@ -7,7 +7,7 @@ import ./label { Label }
 import ./link { Attribute }
 import ./wire
 
-pub spec fn is_valid_request(request: Message) -> Bool {
+pub spec fn is_valid_lookup(request: Message) -> Bool {
   request.header.kind is :confirmable | :non_confirmable
     and asks_for_links(request)
     and has_valid_query(request)

@@ -3,16 +3,19 @@ import ./coap { Code, Header, Kind, Message, Option }
 
 // The reasons are short, since they're sent to small devices.
 pub table Refusal      | code: Code              | reason: Str {
+  // Any request
   bad_option           | :bad_option             | "unsupported option"
   proxy_request        | :proxying_not_supported | "not a proxy"
   wrong_path           | :not_found              | "try /.well-known/core"
-  wrong_method         | :method_not_allowed     | "only GET"
-  wrong_format         | :not_acceptable         | "only link-format"
-  nameless_filter      | :bad_request            | "filter has no name"
-  too_many_filters     | :bad_request            | "too many filters"
+  // A lookup
+  only_get             | :method_not_allowed     | "only GET"
+  wrong_accept         | :not_acceptable         | "only link-format"
   paging               | :bad_request            | "no paging"
   bad_block_size       | :bad_request            | "bad block size"
+  too_many_filters     | :bad_request            | "too many filters"
+  nameless_filter      | :bad_request            | "filter has no name"
   past_the_end         | :bad_request            | "no such block"
+  // A request under /rd
   only_post            | :method_not_allowed     | "only POST"
   only_post_or_delete  | :method_not_allowed     | "only POST or DELETE"
   wrong_content_format | :unsupported_format     | "only link-format"
