@@ -14,7 +14,7 @@ import sys
 import time
 
 COMMAND = [os.environ["PROGRAM"], "--listen", "127.0.0.1:0", "--links", "home.links"]
-MAX_ANSWER_SIZE = 4 << 20
+MAX_LINKS_SIZE = 4 << 20
 MAX_FILE_SIZE = 32 << 20
 ETAG, URI_PATH, URI_QUERY, BLOCK2, SIZE2 = 4, 11, 15, 23, 28
 GET, POST, DELETE = 0x01, 0x02, 0x04
@@ -190,13 +190,13 @@ def check_largest_datagram():
 def check_largest_file():
     links = [f'<coap://d{i}/temp>;rt="temperature";title="Room {i}, {"x" * 35}"' for i in range(42_000)]
     text = ",".join(links)
-    text += f",<coap://last/{'y' * (MAX_ANSWER_SIZE - len(text) - 15)}>"
-    assert len(text) == MAX_ANSWER_SIZE
+    text += f",<coap://last/{'y' * (MAX_LINKS_SIZE - len(text) - 15)}>"
+    assert len(text) == MAX_LINKS_SIZE
 
     with server(text) as client:
         for exponent in range(7):
             size = 16 << exponent
-            last = MAX_ANSWER_SIZE // size - 1
+            last = MAX_LINKS_SIZE // size - 1
             for number in [0, rng.randrange(last), last]:
                 _, payload, has_more = get_block(client, [], number, exponent)
                 assert payload.decode() == text[number * size :][:size]
@@ -263,7 +263,7 @@ def check_cost_of_long_addresses():
     places.append("@base <a://h/PATH/> <PATH>")
     for place in places:
         for segment in ["/", "/a", "/a/%2e%2e"]:
-            for size in [MAX_ANSWER_SIZE, MAX_FILE_SIZE]:
+            for size in [MAX_LINKS_SIZE, MAX_FILE_SIZE]:
                 path = segment * ((size - 50) // place.count("PATH") // len(segment))
                 text = place.replace("PATH", "." + path) + " broken"
                 check_refused_reload(text, "last good value is kept", 150)
@@ -345,17 +345,17 @@ def check_most_labels():
 
 def check_full_registry_beside_full_file():
     text = ",".join(f"<coap://d{i}/temp>;rt={'x' * 70}" for i in range(42_000))
-    text = text.ljust(MAX_ANSWER_SIZE, "x")
+    text = text.ljust(MAX_LINKS_SIZE, "x")
     values = {f"d{i:04}": "y" * 380 for i in range(10_000)}
 
     def registered():
         return ",".join(f'<coap://h/a>;t={value};ep="{name}"' for name, value in values.items())
 
-    spare = MAX_ANSWER_SIZE - len(registered())
+    spare = MAX_LINKS_SIZE - len(registered())
     for i, name in enumerate(values):
         values[name] += "y" * (spare // 10_000 + (i < spare % 10_000))
     whole = f"{text},{registered()}"
-    assert len(whole) == 2 * MAX_ANSWER_SIZE + 1
+    assert len(whole) == 2 * MAX_LINKS_SIZE + 1
 
     with server(text) as client:
         started = time.monotonic()
