@@ -1,5 +1,6 @@
-// What a file of links may cost to load. A short file can stand for a great deal, since each
-// address repeats its base, so this is counted as the file is read and not afterward.
+// What it may cost to read the links of the file, or of a device's payload. A short text can stand
+// for a great deal, since each address repeats its base, so this is counted as the text is read and
+// not afterward.
 import ./footprint { TooLarge }
 
 // Resolving an address goes through the whole of its base, even if it keeps little of it. This

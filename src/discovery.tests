@@ -1,7 +1,7 @@
 // Option numbers and codes are written out here, as the RFCs give them.
 import ./helpers { at, from_port, option }
 import ./link { Link }
-import ./link_file
+import ./link_parser
 import ./registering
 
 const no_links = Directory([])
@@ -78,7 +78,7 @@ const home = """
   """
 
 fn found_at_home(queries: [Str]) -> Text {
-  found = reply(Directory(link_file.parse(home)), queries.map(query => option(15, query)))
+  found = reply(Directory(link_parser.parse(home)), queries.map(query => option(15, query)))
   expect found.header.code == 0x45
   found.payload.utf8_lossy()
 }

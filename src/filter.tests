@@ -1,4 +1,4 @@
-import ./link_file
+import ./link_parser
 
 test parse {
   "rt=light" => Filter { name: "rt", pattern: :exact("light") }
@@ -17,7 +17,7 @@ const lamp = """
 
 fn lamp_meets(query: Str) -> Bool {
   filter = parse(query) else panic("the tests' filters are valid")
-  filter.accepts(link_file.parse(lamp)[0])
+  filter.accepts(link_parser.parse(lamp)[0])
 }
 
 test lamp_meets {

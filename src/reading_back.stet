@@ -1,4 +1,4 @@
-// The terms and lemmas for link_file's claim that an answer reads back as the same links.
+// The terms and lemmas for link_parser's claim that an answer reads back as the same links.
 import ./address
 import ./link { Attribute, Link }
 import ./link_format {

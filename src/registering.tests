@@ -1,7 +1,7 @@
 // Option numbers and codes are written out here, as the RFCs give them.
 import ./directory { Directory }
 import ./helpers { at, from_port, request }
-import ./link_file
+import ./link_parser
 
 test "a registration's reply says where to refresh it" {
   var registry = Registry()
@@ -120,7 +120,7 @@ fn model_answer(rows: Map<Device, Row>) -> Text {
 }
 
 test "replies and answers agree with the model as devices come and go" (steps: List<Step>) {
-  file = Directory(link_file.parse("<file:>"))
+  file = Directory(link_parser.parse("<file:>"))
   var registry = Registry(), rows = Map<Device, Row>(), now = at(0s)
   for step in steps {
     name = step.device.text

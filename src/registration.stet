@@ -4,7 +4,7 @@ import ./address { Base }
 import ./directory { Directory }
 import ./label { Label }
 import ./link { Attribute, Link }
-import ./link_file
+import ./link_parser
 import ./replies { Refusal }
 
 pub type Name = Text where is_name(it)
@@ -51,7 +51,7 @@ pub fn Registration.new(
 
   // Its links are the payload's, in order, and each has its labels and says whose it is.
   claim if succeeds {
-    link_file.parse(payload, terms.base else Base.of_sender(sender)) returns written
+    link_parser.parse(payload, terms.base else Base.of_sender(sender)) returns written
       and are_named_copies(result.directory.links(), written, labels, name)
   }
 
@@ -82,13 +82,13 @@ spec fn labels_for(link: Link, labels: [Label]) -> [Attribute] {
 
 fn read_links(name: Name, payload: Str, labels: [Label], base: Base) -> List<Link> fails Refusal {
   claim if succeeds {
-    link_file.parse(payload, base) returns written
+    link_parser.parse(payload, base) returns written
       and are_named_copies(result, written, labels, name)
   }
 
   // A label never adds another value to an attribute that the device wrote itself.
   claim if succeeds {
-    link_file.parse(payload, base) returns written and every i in 0..written.size {
+    link_parser.parse(payload, base) returns written and every i in 0..written.size {
       every own in written[i].attributes, sent in result[i].attributes {
         if sent.name == own.name { written[i].attributes.has(sent) }
       }
@@ -102,7 +102,7 @@ fn read_links(name: Name, payload: Str, labels: [Label], base: Base) -> List<Lin
     }
   }
 
-  links = link_file.parse(payload, base) catch _ { fail :bad_links }
+  links = link_parser.parse(payload, base) catch _ { fail :bad_links }
   if links.any(link => link.has("ep")) { fail :ep_attribute }
   ep = Attribute { name: "ep", value: :quoted(name.bytes) }
   links.map(link => {

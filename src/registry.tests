@@ -1,5 +1,5 @@
 import ./helpers { at, from_port }
-import ./link_file
+import ./link_parser
 import ./registration { Lifetime, Name, Terms }
 
 const no_file = Directory([])
@@ -15,7 +15,7 @@ test "an answer has the file's links, and then the devices' in byte order of the
   }
 
   registry.put(device("a5", ""), at(0s))
-  file = Directory(link_file.parse("<z:>"))
+  file = Directory(link_parser.parse("<z:>"))
   expect registry.answer(file, [], at(0s))
     == `<z:>,<y:>;ep="C",<y:>;ep="a10",<y:>;ep="a9",<x:2>;ep="b",<x:1>;ep="b"`
   expect registry.answer(file, [Filter { name: "ep", pattern: :prefix("a") }], at(0s))

@@ -12,7 +12,7 @@ import settings
 import tasks
 import xxh
 import ./directory { Directory }
-import ./link_file
+import ./link_parser
 
 // This leaves room for comments and bases beside 4 MiB of links.
 const max_file_size = 32 << 20
@@ -29,7 +29,7 @@ pub fn first_load(file: Path) -> Frozen<Directory> {
 
 fn directory_in(file: Path, contents: [u8]) -> Frozen<Directory> {
   text = contents.utf8() else fail io.error(file, :not_utf8)
-  Frozen.of(Directory(link_file.parse(text))) catch e {
+  Frozen.of(Directory(link_parser.parse(text))) catch e {
     fail settings.invalid("--links", "{file.display()}: {e}")
   }
 }

@@ -1,6 +1,7 @@
-// Reads the file of links. It's in link-format (RFC 6690), but may also have comments and
-// whitespace between the parts of a link, and needn't have commas between links. A line
-// such as `@base <coap://lamp.local>` says what the addresses after it are relative to.
+// Reads links from text: the file's, or the payload of a device that registers. Both are in
+// link-format (RFC 6690), but may also have comments and whitespace between the parts of a link,
+// and needn't have commas between links. In the file, a line such as `@base <coap://lamp.local>`
+// says what the addresses after it are relative to.
 import scan { ParseError, Scanner }
 import url
 import ./address { Base }
@@ -8,7 +9,7 @@ import ./budget { Budget, TooMuchResolving }
 import ./footprint { TooLarge }
 import ./link { Attribute, Link, Value }
 import ./link_format {
-  attribute_bytes, is_valid_attribute, is_valid_link, is_valid_value, link_bytes, footprint_of,
+  attribute_bytes, footprint_of, is_valid_attribute, is_valid_link, is_valid_value, link_bytes,
   value_bytes,
 }
 import ./quoting
@@ -44,7 +45,7 @@ pub fn parse(text: Str, fixed_base: Base? = none) -> List<Link>
     decreases input.remaining()
     invariant every link in links { is_valid_link(link) }
 
-    // The links that are held never come to more than 4 MiB, even if the file is refused later.
+    // The links that are held never come to more than 4 MiB, even if the text is refused later.
     invariant footprint_of(links) == budget.footprint <= (4 << 20) + 1
 
     invariant every original: List<Link> {
