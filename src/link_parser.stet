@@ -41,7 +41,7 @@ pub fn parse(text: Str, fixed_base: Base? = none) -> List<Link>
 
   var input = scan.new(text.trim_prefix("\u{feff}"))
   var links = List<Link>(), base = fixed_base, budget = Budget()
-  while skip_to_token(edit input) {
+  loop {
     decreases input.remaining()
     invariant every link in links { is_valid_link(link) }
 
@@ -54,6 +54,8 @@ pub fn parse(text: Str, fixed_base: Base? = none) -> List<Link>
       }
     }
 
+    skip_filler_or_refuse_stray(edit input)
+    if input.is_at_end() { return links }
     prove every original: List<Link> {
       if fixed_base is none and is_answer_of(text, original) {
         links.size < original.size
@@ -77,11 +79,9 @@ pub fn parse(text: Str, fixed_base: Base? = none) -> List<Link>
       }
 
       links.push(link)
-      _ = eat_token(edit input, ",")
+      _ = input.eat(",")
     }
   }
-
-  links
 }
 
 // Use this and not the Scanner's own errors, which don't count a lone CR as the end of a line.
@@ -167,13 +167,15 @@ fn read_brackets(edit input: Scanner) -> (Size, Text) {
     }
   }
 
-  if not eat_token(edit input, "<") { fail error_here(input, "expected `<`") }
+  skip_filler_or_refuse_stray(edit input)
+  if not input.eat("<") { fail error_here(input, "expected `<`") }
   start = input.offset()
   reference = copy input.eat_until_one_of(address_ends)
   if not input.eat(">") { fail error_here(input, "expected `>`") }
   (start, reference)
 }
 
+// This also skips the filler after the last one.
 fn read_attributes(edit input: Scanner, base: Base?, edit budget: Budget) -> List<Attribute> {
   claim if succeeds {
     input.remaining() <= old input.remaining()
@@ -191,7 +193,7 @@ fn read_attributes(edit input: Scanner, base: Base?, edit budget: Budget) -> Lis
   }
 
   var attributes = List<Attribute>()
-  while eat_token(edit input, ";") {
+  loop {
     invariant input.remaining() <= old input.remaining()
 
     // One link can be too large by itself, so each attribute is paid for before it's kept.
@@ -202,12 +204,12 @@ fn read_attributes(edit input: Scanner, base: Base?, edit budget: Budget) -> Lis
       }
     }
 
+    skip_filler_or_refuse_stray(edit input)
+    if not input.eat(";") { return attributes }
     attribute = read_attribute(edit input, base, edit budget)
     budget.spend_on_link(attribute.written().size)
     attributes.push(attribute)
   }
-
-  attributes
 }
 
 fn read_attribute(edit input: Scanner, base: Base?, edit budget: Budget) -> Attribute {
@@ -221,7 +223,7 @@ fn read_attribute(edit input: Scanner, base: Base?, edit budget: Budget) -> Attr
     }
   }
 
-  _ = skip_to_token(edit input)
+  skip_filler_or_refuse_stray(edit input)
   start = input.offset()
   name = input.eat_while(name_bytes).lower_ascii()
   if name.is_empty() { fail error_here(input, "expected the name of an attribute") }
@@ -303,13 +305,16 @@ fn read_quoted(edit input: Scanner) -> List<u8> {
 
 fn is_control(byte: u8) -> Bool { (byte < ' ' and byte != '\t') or byte == 0x7f }
 
-// The Scanner could skip comments itself, but then a claim couldn't say what it skips.
-// Returns false at the end of the text.
-fn skip_to_token(edit input: Scanner) -> Bool {
-  claim if succeeds { result == not input.is_at_end() } else { input.peek_byte() == ';' }
+// ## Filler, which is whitespace and comments
+
+// An attribute is a stray if the filler before it has an address that's commented out. If it were
+// accepted, it would go to the link before that one.
+fn skip_filler_or_refuse_stray(edit input: Scanner) {
+  claim succeeds or input.peek_byte() == ';'
   claim input.remaining() <= old input.remaining() and input.peek_byte() != '#'
   claim if not begins_with_filler(old input.rest) { succeeds and input.rest == old input.rest }
 
+  // The Scanner could skip comments itself, but then a claim couldn't say what it skips.
   var skipped_address = false
   input.skip_while(space_bytes)
   while input.eat("#") {
@@ -322,24 +327,9 @@ fn skip_to_token(edit input: Scanner) -> Bool {
     input.skip_while(space_bytes)
   }
 
-  // Without this, the attribute would go to the link before the one that's commented out.
   if skipped_address and input.peek_byte() == ';' {
     fail error_here(input, "this attribute follows an address that's commented out")
   }
-
-  not input.is_at_end()
-}
-
-fn eat_token(edit input: Scanner, token: Str) -> Bool {
-  claim input.remaining()
-    <= old input.remaining() - if succeeds and result { token.size } else { 0 }
-  claim if not token.is_empty() and not begins_with_filler(old input.rest) {
-    succeeds
-      and result == (old input.rest).starts_with(token)
-      and (old input.rest).bytes == (if result { token.bytes } else { [] }) + input.rest.bytes
-  }
-
-  skip_to_token(edit input) and input.eat(token)
 }
 
 spec fn begins_with_filler(text: [u8]) -> Bool {

@@ -57,6 +57,12 @@ test "an attribute or a whole link may be commented out" {
   expect links_in(text) == ["<coap://h/x>;rt=temp", "<coap://h/z>"]
 }
 
+test "a stray attribute is refused as one, whatever came before the comment" {
+  before = each("", "@base", "@base <coap://h>", "<a:>", "<a:>;", "<a:>;obs", "<a:>,")
+  expect error_in("{before} #<b:>\n;rt=x")
+    == "2:1 this attribute follows an address that's commented out"
+}
+
 test "an address is resolved as in RFC 3986, section 5.4" {
   (reference, resolved) = each(
     ("g", "coap://a/b/c/g"),
