@@ -10,6 +10,14 @@ fn error_in(text: Str) -> Text {
   failure_in(text).map(e => "{e.line}:{e.column} {e.message}") else "no error"
 }
 
+// The longer messages.
+const no_base = "a relative address needs an @base before it"
+const no_host = "a CoAP address needs a host, as in <coap://lamp.local/on>"
+const not_a_base = "a base needs a scheme and a host, as in <coap://lamp.local>"
+const runs_on = "a value needs quotes, or a comma or a space before the next link or @base"
+const has_control = "a quoted value can't hold a line break or a control character"
+const is_stray = "this attribute follows an address that's commented out"
+
 test "a link has an address, and attributes of three forms" {
   expect parse(`<coap://a/t>;RT="Temp";ct=0;obs`) == [
     Link {
@@ -59,8 +67,7 @@ test "an attribute or a whole link may be commented out" {
 
 test "a stray attribute is refused as one, whatever came before the comment" {
   before = each("", "@base", "@base <coap://h>", "<a:>", "<a:>;", "<a:>;obs", "<a:>,")
-  expect error_in("{before} #<b:>\n;rt=x")
-    == "2:1 this attribute follows an address that's commented out"
+  expect error_in("{before} #<b:>\n;rt=x") == "2:1 {is_stray}"
 }
 
 test "an address is resolved as in RFC 3986, section 5.4" {
@@ -105,26 +112,6 @@ test "with a fixed base, `@base` may only be in a comment or a value" {
   }
 }
 
-test error_in {
-  "<coap://a/1>\nlamp"                       => "2:1 expected `<`"
-  "<coap://a/1"                              => "1:12 expected `>`"
-  "<coap://a/1;obs,<coap://a/2>"             => "1:17 expected `>`"
-  "<coap://a/my lamp>"                       => "1:2 this isn't a valid address"
-  "</lamp>"                                  => "1:2 a relative address needs an @base before it"
-  `<coap://a/1>;anchor="/"`                  => "1:14 a relative address needs an @base before it"
-  "<coap://a/1>;anchor"                      => "1:20 expected a value"
-  "<coap:/lamp.local/on>"                    => "1:2 a CoAP address needs a host, as in <coap://lamp.local/on>"
-  "<a:>;anchor=coap:///on"                   => "1:6 a CoAP address needs a host, as in <coap://lamp.local/on>"
-  "@base </lamp>"                            => "1:8 a base needs a scheme and a host, as in <coap://lamp.local>"
-  "@base <lamp.local:5683>"                  => "1:8 a base needs a scheme and a host, as in <coap://lamp.local>"
-  "<coap://a/1>;"                            => "1:14 expected the name of an attribute"
-  "<a:> # <b:>\n ;obs"                       => "2:2 this attribute follows an address that's commented out"
-  "<coap://a/1>;rt="                         => "1:17 expected a value"
-  "<coap://a/1>;Href=x"                      => "1:14 an attribute can't be named href"
-  `<coap://a/1>;rt="x\"`                     => "1:17 this quote is never closed"
-  "<coap://a/1>;rt=\"x\n<coap://a/2>;rt=y\"" => "1:17 a quoted value can't hold a line break or a control character"
-}
-
 test "a link, an anchor or a base that needs percent-encoding is invalid" {
   bad = each("coap://h/\{x}", "coap://h/a|b", "coap://h/a?%b", "coap://h/[x]", "coap://h/a#b#c")
   expect error_in("<{bad}>") == "1:2 this isn't a valid address"
@@ -135,8 +122,7 @@ test "a link, an anchor or a base that needs percent-encoding is invalid" {
 test "an unquoted value doesn't swallow the link or the base after it" {
   // Files that don't end in a line break look like this once they're joined.
   next = each("<on>;rt=light", "<on;v=1>", "@base <coap://lamp> <on>", "@base<coap://lamp><on>")
-  expect error_in("@base <coap://heater> <temp>;ct=0{next}")
-    == "1:33 a value needs quotes, or a comma or a space before the next link or @base"
+  expect error_in("@base <coap://heater> <temp>;ct=0{next}") == "1:33 {runs_on}"
 }
 
 test "the links may come to 4 MiB as they're sent, and reading stops there" {
@@ -300,23 +286,45 @@ test "whichever lines are commented out, a link only gets its own attributes" (
   }
 }
 
-// ## Where an error is
+// ## What an error says, and where
 
-// There's one for each place where the parser can refuse a file.
-table Mistake     | text: Str        | column: Int {
-  no_link         | "oops"           | 1
-  open_address    | "<a:"            | 4
-  bad_address     | "<a b>"          | 2
-  bad_base        | "@base </x>"     | 8
-  no_name         | "<a:>;="         | 6
-  href            | "<a:>;href=x"    | 6
-  no_anchor       | "<a:>;anchor"    | 12
-  no_value        | "<a:>;t="        | 8
-  run_on          | "<a:>;t=x<b:>"   | 8
-  open_quote      | `<a:>;t="é";u="` | 14
-  line_in_quotes  | "<a:>;t=\"\r\""  | 8
-  stray_attribute | "#<a:>\r\t;obs"  | 2
+// There's at least one for each place where the parser can find a fault at a line and column.
+table Mistake      | text: Str                 | line: Int | column: Int | message: Str {
+  no_link          | "oops"                    | 1         | 1           | "expected `<`"
+  open_address     | "<a:"                     | 1         | 4           | "expected `>`"
+  open_before_link | "<a:;obs,<b:>"            | 1         | 9           | "expected `>`"
+  bad_address      | "<coap://a/my lamp>"      | 1         | 2           | "this isn't a valid address"
+  relative_address | "</lamp>"                 | 1         | 2           | no_base
+  relative_anchor  | `<a:>;anchor="/"`         | 1         | 6           | no_base
+  hostless_address | "<coap:/lamp.local/on>"   | 1         | 2           | no_host
+  hostless_anchor  | "<a:>;anchor=coap:///on"  | 1         | 6           | no_host
+  relative_base    | "@base </lamp>"           | 1         | 8           | not_a_base
+  hostless_base    | "@base <lamp.local:5683>" | 1         | 8           | not_a_base
+  no_name          | "<a:>;="                  | 1         | 6           | "expected the name of an attribute"
+  href             | "<a:>;href=x"             | 1         | 6           | "an attribute can't be named href"
+  capital_href     | "<a:>;Href=x"             | 1         | 6           | "an attribute can't be named href"
+  no_anchor        | "<a:>;anchor"             | 1         | 12          | "expected a value"
+  no_value         | "<a:>;t="                 | 1         | 8           | "expected a value"
+  run_on           | "<a:>;t=x<b:>"            | 1         | 8           | runs_on
+  open_quote       | `<a:>;t="é";u="`          | 1         | 14          | "this quote is never closed"
+  escaped_quote    | `<a:>;t="x\"`             | 1         | 8           | "this quote is never closed"
+  lf_in_quotes     | "<a:>;t=\"x\n<b:>;t=y\""  | 1         | 8           | has_control
+  cr_in_quotes     | "<a:>;t=\"\r\""           | 1         | 8           | has_control
+  stray_attribute  | "#<a:>\r\t;obs"           | 2         | 2           | is_stray
+  stray_after_link | "<a:> # <b:>\n ;obs"      | 2         | 2           | is_stray
 }
+
+fn Mistake.error_after(self, earlier_lines: Int) -> Text {
+  "{earlier_lines + @line}:{@column} {@message}"
+}
+
+test "each mistake has its message, line and column" {
+  mistake = each(Mistake.all)
+  expect error_in(mistake.text) == mistake.error_after(0)
+}
+
+// This isn't a Mistake, since a line ending after it would move the error.
+expect error_in("<a:>;") == "1:6 expected the name of an attribute"
 
 test "any error gives its line and column, however the lines end" (
   earlier: List<(Bool, LineEnd)>,
@@ -330,8 +338,6 @@ test "any error gives its line and column, however the lines end" (
   }
 
   for mistake in Mistake.all {
-    line = earlier.size + if mistake is :stray_attribute { 2 } else { 1 }
-    failure = failure_in("{text}{mistake.text}{last_end.text}")
-    expect failure?.line == line and failure?.column == mistake.column
+    expect error_in("{text}{mistake.text}{last_end.text}") == mistake.error_after(earlier.size)
   }
 }
