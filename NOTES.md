@@ -17,7 +17,6 @@
 - There's no cache, rate limit or multicast, and a version tag has no secret key, since the network and all who write links are trusted.
 
 ### The file and its links
-- The file's links may come to 4 MiB as they're sent, which is about 40,000 of them. A file with more is invalid.
 - So that a bad edit can't use up the server's memory or time, the file may have 32 MiB, an address or anchor and its base may come to 4 MiB as they're written, and the bases may come to 256 MiB when each is counted once for every address and anchor under it.
 - A file is also invalid if it isn't UTF-8, or has a relative address with no `@base` before it, a CoAP address or anchor with no host, an address, anchor or base that needs percent-encoding, an attribute named `href`, or a line break or a control character other than a tab inside quotes. As in RFC 6690, those are ASCII's.
 - An LF, a CR LF and a lone CR each end one line, even when they're mixed. An error's column counts characters.
@@ -48,7 +47,7 @@
   7. any other 4.00
   8. 4.04 for a name that isn't registered
   9. 5.03 for lack of room
-- A confirmable message that's a ping, a response or malformed gets a reset. A non-confirmable one of those, or one with an unsupported critical option, gets no reply. Nor does a datagram of over 1,500 bytes.
+- A confirmable message that's a ping, a response or malformed gets a reset. A non-confirmable one of those, or one with an unsupported critical option, gets no reply.
 - A non-confirmable request gets a non-confirmable reply with the same message id.
 
 ### Registrations
