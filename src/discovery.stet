@@ -130,6 +130,14 @@ fn respond(file: Directory, registry: Registry, request: Message, now: Monotonic
         == [result.options[0]]
   }
 
+  // The refusals before paging are for just the requests that don't ask for the links.
+  claim protocol.asks_for_links(request)
+    != (fails :bad_option
+      or fails :proxy_request
+      or fails :wrong_path
+      or fails :only_get
+      or fails :wrong_accept)
+
   claim if protocol.asks_for_links(request) and protocol.asks_for_paging(request) { fails :paging }
   claim if protocol.asks_for_links(request)
       and protocol.has_valid_query(request)
